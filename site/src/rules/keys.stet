@@ -1,0 +1,45 @@
+// The piano's keys, and which of them still work.
+
+pub const key_count = 88
+
+// Keys are numbered from the lowest A.
+pub type Key = Int where 0 <= it < key_count
+
+pub type Keys { is_intact: [Bool; key_count] }
+
+pub fn Keys.new() -> Keys {
+  claim result.working() == 88
+
+  Keys { is_intact: [true; key_count] }
+}
+
+pub fn Keys.works(self, key: Key) -> Bool { @is_intact[key] }
+
+pub fn Keys.working(self) -> Int { @is_intact.count(is_intact => is_intact) }
+
+pub fn Keys.broken(self) -> Int {
+  claim @working() + result == 88
+
+  @is_intact.count(is_intact => not is_intact)
+}
+
+// Breaks the working key that's nearest to `aim`, and returns it.
+pub fn Keys.break_near(edit self, aim: Key) -> Key? {
+  claim (result is none) == (old @working() == 0)
+  claim @working() == max(old @working() - 1, 0)
+  claim every key: Key { @works(key) == (old @works(key) and result != some(key)) }
+
+  var nearest: Key? = none
+  for key in 0..key_count {
+    invariant nearest is not none or every lower in 0..key { not @is_intact[lower] }
+
+    if not @is_intact[key] { continue }
+    if nearest is some(other) and (other - aim).abs() <= (key - aim).abs() { continue }
+    nearest = key
+  }
+
+  @is_intact[try nearest] = false
+  nearest
+}
+
+pub fn is_black(key: Key) -> Bool { key % 12 is 1 | 4 | 6 | 9 | 11 }
