@@ -1,0 +1,50 @@
+// Where the piano's weight falls, and whether the boards are there to take it.
+import ./boards { Boards, nose, tail }
+
+pub const gravity = 9.8
+
+// The piano's center of mass is this many meters above its base.
+pub const mass_height = 1.1
+
+pub type End = front | back
+
+// Finds the offset at which the piano presses on the boards. That's where a line through its center
+// of mass meets its base, if the line runs along gravity less the piano's acceleration. So a steady
+// descent or a sudden stop moves it forward, a shove moves it back, and free rolling does neither.
+pub fn balance_point(center: F64, slope: F64, acceleration: F64) -> F64 {
+  center + mass_height * (gravity * slope.sin() - acceleration) / (gravity * slope.cos())
+}
+
+// The stretch of the piano's base from its rearmost support to its foremost.
+pub data Span { back: F64, front: F64 }
+
+pub fn support_span(boards: Boards) -> Span? {
+  under = boards.filter(board => board.is_under())
+  back = try under.map(board => board.back()).min()
+  front = try under.map(board => board.front()).max()
+  Span { back: max(back, tail), front: min(front, nose) }
+}
+
+// A point is beyond the supports if it's off the piano's base, or past every board that's under it.
+pub spec fn is_beyond(point: F64, end: End, boards: Boards) -> Bool {
+  match end {
+    :front => point > nose or every board in boards {
+      if board.is_under() { point > board.front() }
+    }
+    :back => point < tail or every board in boards {
+      if board.is_under() { point < board.back() }
+    }
+  }
+}
+
+// Finds the end of the supports that the balance point has passed, if it has passed either.
+pub fn overhanging_end(balance: F64, boards: Boards) -> End? {
+  claim match result {
+    some(end) => is_beyond(balance, end, boards)
+    none => not is_beyond(balance, :front, boards) and not is_beyond(balance, :back, boards)
+  }
+
+  if balance > nose or boards.all(b => not b.is_under() or balance > b.front()) { return :front }
+  if balance < tail or boards.all(b => not b.is_under() or balance < b.back()) { return :back }
+  none
+}

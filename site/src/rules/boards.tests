@@ -1,0 +1,45 @@
+import ./fixtures { line_of }
+
+test "boards slip backward, and come loose once they're clear of the tail" {
+  var boards = line_of([-1.6, 1.0])
+  slip(edit boards, 1.0)
+  expect boards[0].is_under() and boards[1].offset.is_near(0.76, 1e-9)
+  slip(edit boards, 0.5)
+  expect boards[0].place == :loose and boards[1].place == :in_line
+}
+
+test "a wet board slips faster, and shoves the one behind it" {
+  var boards = line_of([0.1, 1.0])
+  boards[1].is_wet = true
+  slip(edit boards, 1.0)
+  expect boards[1].offset.is_near(0.66, 1e-9) and boards[0].offset.is_near(-0.24, 1e-9)
+}
+
+test "a drain holds a board still, and then throws it out of line" {
+  var boards = line_of([-1.0, 1.0])
+  expect snag(edit boards, 2.0) is none
+  expect snag(edit boards, 1.2) == some(1)
+  slip(edit boards, 0.25)
+  expect boards[1].offset == 0.75 and boards[1].is_under()
+  slip(edit boards, 0.25)
+  expect boards[1].place == :loose and boards[0].is_under()
+}
+
+test "stray boards end up wet in the gutter, in a row ahead of the broom" {
+  var boards = line_of([-1.8, -0.9, 0.0, 0.9, 1.8])
+  for _ in 0..1000 {
+    slip(edit boards, 0.03)
+    drift(edit boards, 0.03, 0.01)
+  }
+
+  for rank, board in boards.sorted_by(board => board.offset) {
+    expect board.is_wet and board.lane == gutter
+    expect board.offset.is_near(-4.05 + 0.9 * F64(rank), 1e-9)
+  }
+}
+
+test "a board is fed at the nose, unless another is in the way" {
+  expect feed_offset(line_of([])) == 1.5
+  expect feed_offset(line_of([0.0])) == 1.5
+  expect feed_offset(line_of([1.5, 0.0])) == 2.4
+}
