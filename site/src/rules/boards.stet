@@ -31,6 +31,8 @@ const gentle_veer = 0.36
 const sharp_veer = 0.7
 
 pub type BoardId = Int where 0 <= it < board_count
+
+// An array can't grow or shrink, so there are always five boards.
 pub type Boards = [Board; board_count]
 
 // A board that's in line is under the piano, or is queued in front of it.

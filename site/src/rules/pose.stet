@@ -1,0 +1,97 @@
+// How the piano tips, rights itself and hits the road.
+import ./balance { End, Span, is_beyond, overhanging_end, support_span }
+import ./boards { Board, Boards, board_height, nose, tail }
+
+// The simulation moves in steps of this many seconds.
+pub type Tick = F64 where 0.0001 <= it <= 0.02
+
+const steepest_tilt = 0.4
+type Tilt = F64 where 0.0 <= it <= steepest_tilt
+
+// From this tilt on, there's daylight between the raised end and its boards.
+const daylight_tilt = 0.03
+
+// These are in radians a second.
+const righting_speed = 0.6
+const fastest_spin = 1.5
+
+pub type Stance = level | tipping | righting | grounded | carried
+
+// `end` is the one that's down, and `pivot` is the offset that the piano turns about.
+pub type Pose {
+  pub readonly stance: Stance,
+  pub readonly end: End = :front,
+  pub readonly tilt: Tilt = 0.0,
+  pub readonly pivot: F64 = 0.0,
+  spin: F64 = 0.0,
+}
+  claim if @stance == :level { @tilt == 0.0 }
+
+pub fn Pose.new() -> Pose { Pose { stance: :carried } }
+
+// The tilt as a clockwise angle.
+pub fn Pose.angle(self) -> F64 {
+  if @end == :front { @tilt } else { -@tilt }
+}
+
+pub fn Pose.is_teetering(self) -> Bool { @stance == :tipping and @tilt >= daylight_tilt }
+
+// A board under the piano bears weight, unless the piano has been lifted or has tipped off it.
+pub fn Pose.presses_on(self, board: Board) -> Bool {
+  claim if @stance == :level { result == board.is_under() }
+
+  if @stance == :carried or not board.is_under() { return false }
+  if @stance == :righting or @tilt < daylight_tilt { return true }
+  if @end == :front { board.front() >= @pivot } else { board.back() <= @pivot }
+}
+
+pub fn Pose.lift(edit self) { @stance = :carried }
+
+pub fn Pose.set_down(edit self) {
+  if @tilt == 0.0 { @stance = :level }
+}
+
+pub fn Pose.advance(edit self, seconds: Tick, balance: F64, boards: Boards) {
+  claim if @tilt > old @tilt { is_beyond(balance, @end, boards) }
+  claim @end == old @end or old @tilt == 0.0
+  claim if old @stance == :level {
+    (@stance == :level) == every end: End { not is_beyond(balance, end, boards) }
+  }
+
+  if @stance == :grounded { return }
+  if @stance == :carried {
+    @straighten(seconds)
+    return
+  }
+
+  // A piano that's leaning one way has to come level before it can tip the other.
+  if overhanging_end(balance, boards) is some(end) and (end == @end or @tilt == 0.0) {
+    @end = end
+    @stance = :tipping
+    span = support_span(boards) else {
+      @stance = :grounded
+      return
+    }
+
+    @fall(seconds, balance, span)
+  } else {
+    @straighten(seconds)
+    @stance = if @tilt == 0.0 { :level } else { :righting }
+  }
+}
+
+fn Pose.straighten(edit self, seconds: Tick) {
+  @spin = 0.0
+  @tilt = max(@tilt - righting_speed * seconds, 0.0)
+}
+
+// The piano falls more slowly than a real one would, which leaves about a second to save it.
+fn Pose.fall(edit self, seconds: Tick, balance: F64, span: Span) {
+  require @stance == :tipping
+
+  (pivot, corner) = if @end == :front { (span.front, nose) } else { (span.back, tail) }
+  @pivot = pivot
+  @spin = min(@spin + (0.16 + 0.5 * (balance - pivot).abs()) * seconds, fastest_spin)
+  @tilt = min(@tilt + @spin * seconds, steepest_tilt)
+  if (corner - pivot).abs() * @tilt.sin() >= board_height { @stance = :grounded }
+}

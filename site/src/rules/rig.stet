@@ -1,0 +1,162 @@
+// The piano and its boards together. Other files can read a Rig, but only this one can change it.
+import ./balance { End, balance_point, gravity, is_beyond }
+import ./boards { Board, BoardId, Boards }
+import ./point { approach }
+import ./pose { Pose, Tick }
+
+// The movers set the piano down once this many boards are under it.
+pub const boards_to_start = 3
+
+// The piano loses these shares of its speed each second.
+const rolling_drag = 0.55
+const braking_drag = 0.9
+
+// Below this speed, in meters a second, a mover pushes.
+const walking_speed = 2.4
+
+// These are in meters a second squared.
+const hardest_push = 1.8
+const scraping = 7.0
+
+pub type Rig {
+  pub readonly boards: Boards,
+  pub readonly pose: Pose = Pose(),
+  pub readonly distance: F64 = 0.0,
+  pub readonly speed: F64 = 0.0,
+  pub readonly balance: F64 = 0.0,
+  // What's left of a sudden deceleration, which dies away in a moment.
+  shock: F64 = 0.0,
+}
+  claim @boards.count(board => board.place == :held) <= 1
+
+// What the piano has to put up with. `center` is the offset of its center of mass.
+pub data Conditions { slope: F64 = 0.0, center: F64 = 0.0, is_braking: Bool = false }
+
+// A trip begins with the movers holding the piano over two boards, and waiting for a third.
+pub fn Rig.new() -> Rig {
+  Rig {
+    boards: [
+      Board { place: :loose, offset: -4.05, lane: 0.7 },
+      Board { place: :loose, offset: -3.15, lane: 0.6 },
+      Board { place: :loose, offset: -2.25, lane: 0.5 },
+      Board { place: :in_line, offset: -0.9 },
+      Board { place: :in_line, offset: 0.1 },
+    ],
+  }
+}
+
+pub fn Rig.bears_weight(self, id: BoardId) -> Bool { @pose.presses_on(@boards[id]) }
+
+pub fn Rig.held(self) -> BoardId? { @boards.find_where(board => board.place == :held) }
+
+pub fn Rig.is_rolling(self) -> Bool { @pose.stance is :level | :tipping | :righting }
+
+pub fn Rig.boards_in_line(self) -> Int { @boards.count(board => board.place == :in_line) }
+
+// Takes a board in hand. Returns false if it's bearing weight, or the hand is full.
+pub fn Rig.pull(edit self, id: BoardId) -> Bool {
+  claim result == (not old @bears_weight(id) and old @held() is none)
+  claim if result { @boards[id].place == :held } else { identical(self, old self) }
+  claim every other: BoardId { other == id or identical(@boards[other], old @boards[other]) }
+
+  // No pull takes any support from a level piano.
+  claim if @pose.stance == :level { @boards[id].is_under() == old @boards[id].is_under() }
+
+  if @bears_weight(id) or @held() is not none { return false }
+  @boards[id].place = :held
+  @boards[id].snag_left = 0.0
+  true
+}
+
+// Puts the board that's in hand under the leading edge.
+pub fn Rig.feed(edit self) {
+  claim only_the_held_board_moved(old @boards, @boards)
+
+  id = @held() else return
+  offset = boards.feed_offset(@boards)
+  @boards[id] = Board { place: :in_line, offset, is_wet: @boards[id].is_wet }
+}
+
+// Drops the board that's in hand on the open road.
+pub fn Rig.let_go(edit self, offset: F64, lane: F64) {
+  claim only_the_held_board_moved(old @boards, @boards)
+
+  id = @held() else return
+  @boards[id].set_down(offset, lane)
+}
+
+spec fn only_the_held_board_moved(earlier: Boards, later: Boards) -> Bool {
+  every id: BoardId {
+    later[id].place != :held and (earlier[id].place == :held or identical(later[id], earlier[id]))
+  }
+}
+
+pub fn Rig.jolt(edit self, deceleration: F64) { @shock = max(@shock, deceleration) }
+
+// Snags the board that's over a drain, and returns it. `drain` is a place on the street.
+pub fn Rig.snag(edit self, drain: F64) -> BoardId? {
+  claim every id: BoardId { @boards[id].place == old @boards[id].place }
+
+  if not @is_rolling() { return none }
+  boards.snag(edit @boards, drain - @distance)
+}
+
+pub fn Rig.advance(edit self, seconds: Tick, conditions: Conditions) {
+  // The balance point allows for the change in speed that really happened.
+  claim identical(
+    @balance,
+    balance_point(conditions.center, conditions.slope, (@speed - old @speed) / seconds),
+  )
+
+  // The tilt grows only while the balance point is beyond the supports at the low end.
+  claim if @pose.tilt > old @pose.tilt { is_beyond(@balance, @pose.end, @boards) }
+  claim @pose.end == old @pose.end or old @pose.tilt == 0.0
+
+  // A level piano stays level for exactly as long as its balance point is over its supports.
+  claim if old @pose.stance == :level {
+    (@pose.stance == :level) == every end: End { not is_beyond(@balance, end, @boards) }
+  }
+
+  acceleration = @change_speed(seconds, conditions)
+  @move_boards(seconds)
+  @balance = balance_point(conditions.center, conditions.slope, acceleration)
+  @pose.advance(seconds, @balance, @boards)
+}
+
+// Returns the acceleration that the piano really had, which is less if it has come to a stop.
+fn Rig.change_speed(edit self, seconds: Tick, conditions: Conditions) -> F64 {
+  earlier = @speed
+  @speed = max(@speed + @urge(conditions) * seconds, 0.0)
+  @distance += @speed * seconds
+  @shock = approach(@shock, 0.0, 18.0 * seconds)
+  (@speed - earlier) / seconds
+}
+
+// Adds up everything that speeds the piano up or slows it down.
+fn Rig.urge(self, conditions: Conditions) -> F64 {
+  if not @is_rolling() { return -scraping }
+  mover = if conditions.is_braking {
+    -braking_drag * @speed
+  } else {
+    (2.0 * (walking_speed - @speed)).clamp(0.0, hardest_push)
+  }
+
+  gravity * conditions.slope.sin() - rolling_drag * @speed + mover - @shock
+}
+
+fn Rig.move_boards(edit self, seconds: Tick) {
+  claim identical(@speed, old @speed)
+  claim @pose.tilt == old @pose.tilt and @pose.end == old @pose.end
+  claim if old @pose.stance == :level { @pose.stance == :level }
+
+  travel = @speed * seconds
+  boards.drift(edit @boards, travel, seconds)
+  match @pose.stance {
+    :level | :righting | :tipping => boards.slip(edit @boards, travel)
+    :grounded => if @speed == 0.0 { @pose.lift() }
+    :carried => {
+      is_lined_up = boards.line_up(edit @boards, seconds)
+      if is_lined_up and @boards_in_line() >= boards_to_start { @pose.set_down() }
+    }
+  }
+}
