@@ -123,6 +123,15 @@ pub fn Rig.advance(edit self, seconds: Tick, conditions: Conditions) {
   @pose.advance(seconds, @balance, @boards)
 }
 
+// At the end of the trip, the movers take the piano and bring it to a halt.
+pub fn Rig.unload(edit self, seconds: Tick) {
+  claim @pose.tilt <= old @pose.tilt
+
+  @pose.lift()
+  _ = @change_speed(seconds, Conditions {})
+  @pose.advance(seconds, @balance, @boards)
+}
+
 // Returns the acceleration that the piano really had, which is less if it has come to a stop.
 fn Rig.change_speed(edit self, seconds: Tick, conditions: Conditions) -> F64 {
   earlier = @speed

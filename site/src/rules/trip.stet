@@ -1,0 +1,159 @@
+// One trip down one street. This is the whole game, apart from how it looks and sounds.
+import random { Rng }
+import ./balance { End }
+import ./boards { BoardId }
+import ./brake { Brake }
+import ./keys { Key, Keys, key_count }
+import ./pose { Pose, Tick }
+import ./rig { Conditions, Rig }
+import ./street { HazardKind, Route, Street }
+
+const longest_tick = 0.01
+
+// This is a deceleration in meters a second squared.
+const snag_jolt = 4.5
+
+// Something that the player should see or hear.
+pub type Event =
+  | pulled
+  | fed
+  | set_off
+  | saved
+  | crashed(End)
+  | key_broke(Key)
+  | snagged(at: F64)
+  | arrived
+
+// Where a board is let go.
+pub type Drop = at_the_nose | on_the_road(offset: F64, lane: F64)
+
+// A drain's grate sticks up until a board has knocked it flat.
+pub data Drain { at: F64, is_raised: Bool = true }
+
+pub data Tally { seconds: F64 = 0.0, feeds: Int = 0, saves: Int = 0, crashes: Int = 0 }
+
+pub type Trip {
+  pub readonly street: Street,
+  pub readonly drains: List<Drain>,
+  pub readonly rig: Rig = Rig(),
+  pub readonly keys: Keys = Keys(),
+  pub readonly brake: Brake = Brake(),
+  pub readonly tally: Tally = Tally {},
+  // The board that the player has hold of, even if it's still stuck under the piano.
+  pub readonly grip: BoardId? = none,
+  events: List<Event> = [],
+  rng: Rng,
+}
+
+pub fn Trip.new(route: Route, seed: Int) -> Trip {
+  street = Street(route, seed)
+  Trip {
+    drains: places_of(:drain, street).map(at => Drain { at }),
+    rng: random.stream(seed, 1),
+    street,
+  }
+}
+
+fn places_of(kind: HazardKind, street: Street) -> List<F64> {
+  street.hazards.filter(hazard => hazard.kind == kind).map(hazard => hazard.at)
+}
+
+pub fn Trip.has_arrived(self) -> Bool { @rig.distance >= @street.route.length }
+
+pub fn Trip.is_over(self) -> Bool { @has_arrived() or @keys.working() == 0 }
+
+pub fn Trip.meters_left(self) -> Int {
+  (@street.route.length - @rig.distance).ceil().to_int_clamped(low: 0)
+}
+
+// Returns what has happened since the last call.
+pub fn Trip.take_events(edit self) -> List<Event> { replace(edit @events, []) }
+
+// Takes hold of a board. One that's bearing weight stays put, and comes away as soon as it's free.
+pub fn Trip.grab(edit self, id: BoardId) {
+  claim if old @rig.bears_weight(id) { identical(@rig, old @rig) }
+
+  if @grip is not none or @is_over() { return }
+  @grip = id
+  @tug()
+}
+
+fn Trip.tug(edit self) {
+  if @grip is some(id) and @rig.pull(id) { @events.push(:pulled) }
+}
+
+pub fn Trip.release(edit self, drop: Drop) {
+  @grip = none
+  if @rig.held() is none { return }
+  match drop {
+    :on_the_road(offset, lane) => @rig.let_go(offset, lane)
+    :at_the_nose => {
+      @rig.feed()
+      @tally.feeds += 1
+      @events.push(:fed)
+    }
+  }
+}
+
+pub fn Trip.advance(edit self, seconds: F64, wants_brake: Bool) {
+  count = (seconds / longest_tick).ceil().to_int_clamped(low: 1)
+  tick = Tick.of(seconds / F64(count)) else return
+  for _ in 0..count {
+    @brake.advance(tick, wants_brake and @rig.is_rolling())
+    if @is_over() { @rig.unload(tick) } else { @roll(tick) }
+  }
+}
+
+fn Trip.roll(edit self, seconds: Tick) {
+  if @rig.distance > 0.0 { @tally.seconds += seconds }
+  earlier = @rig.pose
+  @rig.advance(seconds, @conditions())
+  @notice_change_from(earlier)
+  @tug()
+  @cross_drains()
+  if @has_arrived() { @events.push(:arrived) }
+  if @is_over() { @release(:on_the_road(0.0, 0.5)) }
+}
+
+fn Trip.conditions(self) -> Conditions {
+  Conditions { slope: @street.slope_at(@rig.distance), is_braking: @brake.is_on }
+}
+
+fn Trip.notice_change_from(edit self, earlier: Pose) {
+  stance = @rig.pose.stance
+  if stance == earlier.stance { return }
+  if stance == :grounded {
+    @crash()
+  } else if earlier.stance == :carried {
+    @events.push(:set_off)
+  } else if earlier.is_teetering() {
+    @tally.saves += 1
+    @events.push(:saved)
+  }
+}
+
+// A crash costs three keys, and two more for each meter a second.
+fn Trip.crash(edit self) {
+  @tally.crashes += 1
+  @events.push(:crashed(@rig.pose.end))
+  @break_keys(3 + (2.0 * @rig.speed).round().to_int_clamped(0, key_count), @rig.pose.end)
+}
+
+// The piano travels treble first, and most of the damage is near the end that's hit.
+fn Trip.break_keys(edit self, count: Int, end: End) {
+  for _ in 0..count {
+    depth = min(@rng.below(key_count), @rng.below(key_count))
+    aim = if end == :front { key_count - 1 - depth } else { depth }
+    if @keys.break_near(aim) is some(key) { @events.push(:key_broke(key)) }
+  }
+}
+
+fn Trip.cross_drains(edit self) {
+  for edit drain in @drains {
+    if not drain.is_raised { continue }
+    id = @rig.snag(drain.at) else continue
+    drain.is_raised = false
+    if @rig.bears_weight(id) { @rig.jolt(snag_jolt) }
+    @events.push(:snagged(drain.at))
+  }
+}

@@ -1,0 +1,98 @@
+import ./boards
+
+// Moves the rearmost loose board to the nose, if there is one.
+fn Trip.feed_one(edit self) {
+  id = boards.from_the_back(@rig.boards, :loose).first() else return
+  @grab(id)
+  @release(:at_the_nose)
+}
+
+// Plays a whole trip, moving a board every `pace` seconds.
+fn played(route: Route, seed: Int, pace: F64) -> Trip {
+  var trip = Trip(route, seed)
+  while not trip.is_over() {
+    if trip.tally.seconds > 900.0 { panic("the trip is stuck") }
+    trip.feed_one()
+    trip.advance(pace, false)
+  }
+
+  trip
+}
+
+// Starts a trip down a street that has no hazards.
+fn under_way() -> Trip {
+  var trip = Trip { ..Trip(:adagio, 1), drains: [] }
+  trip.feed_one()
+  trip.advance(0.5, false)
+  _ = trip.take_events()
+  trip
+}
+
+test "a quick player arrives without a crash" (seed: u16) {
+  trip = played(:adagio, seed, 0.5)
+  expect trip.has_arrived() and trip.tally.crashes == 0 and trip.keys.working() == 88
+}
+
+test "a slow player's trip still ends, and each broken key is reported once" (
+  route: Route,
+  seed: u16,
+) {
+  var trip = played(route, seed, 4.0)
+  reported =
+    trip.take_events().filter_map(event => if event is :key_broke(key) { some(key) } else { none })
+  expect trip.keys.broken() > 20 and reported.size == trip.keys.broken()
+  expect Set.of(reported).size == reported.size and reported.all(key => not trip.keys.works(key))
+}
+
+test "a crash at walking pace breaks seven keys" {
+  var trip = under_way()
+  trip.advance(8.0, false)
+  expect trip.tally.crashes == 1 and trip.keys.working() == 81
+  expect trip.take_events().first() == some(:crashed(:front))
+}
+
+test "a board that's tugged stays under the piano until it slips out by itself" {
+  var trip = under_way()
+  trip.grab(3)
+  while trip.rig.held() is none { trip.advance(0.01, false) }
+  expect -1.51 < trip.rig.boards[3].front() <= -1.5
+}
+
+test "letting go of a stuck board feeds nothing" {
+  var trip = under_way()
+  before = trip.rig
+  trip.grab(3)
+  trip.release(:at_the_nose)
+  expect trip.rig == before and trip.tally.feeds == 1 and trip.grip is none
+}
+
+test "a drain snags only the first board to reach it, and the piano lurches" {
+  var trip = Trip { ..under_way(), drains: [Drain { at: 2.0 }] }
+  while trip.drains[0].is_raised { trip.advance(0.01, false) }
+  before = trip.rig.balance
+  trip.advance(0.01, false)
+  expect trip.rig.balance > before + 0.45
+  trip.advance(3.0, false)
+  expect trip.take_events().count(event => event is :snagged(_)) == 1
+}
+
+test "the brake gives out after three seconds, and is back five seconds later" {
+  var brake = Brake()
+  brake.advance(2.9, true)
+  expect brake.is_on and not brake.is_overheated
+  brake.advance(0.2, true)
+  brake.advance(4.9, true)
+  expect not brake.is_on and brake.is_overheated
+  brake.advance(0.2, true)
+  brake.advance(0.1, true)
+  expect brake.is_on
+}
+
+test "once the trip is over, the piano stops and the count is final" {
+  var trip = played(:adagio, 1, 0.5)
+  (tally, working) = (trip.tally, trip.keys.working())
+  trip.feed_one()
+  trip.advance(20.0, false)
+  expect trip.rig.speed == 0.0 and trip.rig.distance < 122.0
+  expect trip.tally == tally and trip.keys.working() == working
+}
