@@ -16,6 +16,10 @@ pub data Hazard { kind: HazardKind, at: F64 }
 // The road goes on for this many meters past each end of the trip, so that no end is ever in view.
 pub const margin = 40
 
+// Each house stands on a lot that's this many meters wide, with its front door in this lane.
+pub const lot_width = 4.0
+pub const doorstep = -1.3
+
 // The first and last meters of the trip are level and clear.
 const level_run = 6.0
 const clear_run = 16.0
@@ -51,6 +55,13 @@ fn Street.locate(self, distance: F64) -> (Int, F64) {
   position = distance + F64(margin)
   meter = position.floor().to_int_clamped(0, @points.size - 2)
   (meter, position - F64(meter))
+}
+
+pub fn lot_at(distance: F64) -> Int { (distance / lot_width).floor().to_int_clamped() }
+
+// Houses are built in mirrored pairs.
+pub fn front_door_of(lot: Int) -> F64 {
+  F64(lot) * lot_width + (if lot % 2 == 0 { 1.0 } else { lot_width - 1.0 })
 }
 
 // A place where the road has a chosen slope. It blends smoothly from each one to the next.

@@ -1,17 +1,23 @@
 // One trip down one street. This is the whole game, apart from how it looks and sounds.
 import random { Rng }
 import ./balance { End }
-import ./boards { BoardId }
+import ./boards { BoardId, feed_offset, nose }
 import ./brake { Brake }
+import ./car { Car }
+import ./cat { Cat, Oncoming }
 import ./keys { Key, Keys, key_count }
 import ./pose { Pose, Tick }
 import ./rig { Conditions, Rig }
-import ./street { HazardKind, Route, Street }
+import ./street { HazardKind, Route, Street, front_door_of, lot_at }
 
 const longest_tick = 0.01
 
-// This is a deceleration in meters a second squared.
+// These are decelerations in meters a second squared.
 const snag_jolt = 4.5
+const cat_jolt = 6.0
+const door_jolt = 12.0
+
+const keys_lost_to_a_door = 5
 
 // Something that the player should see or hear.
 pub type Event =
@@ -22,7 +28,15 @@ pub type Event =
   | crashed(End)
   | key_broke(Key)
   | snagged(at: F64)
+  | meowed
+  | cat_jumped
+  | door_opened
+  | hit_door(at: F64)
+  | shooed(Nuisance)
   | arrived
+
+// Something that can be shooed away, by its position among the trip's cats or cars.
+pub type Nuisance = cat(Int) | door(Int)
 
 // Where a board is let go.
 pub type Drop = at_the_nose | on_the_road(offset: F64, lane: F64)
@@ -35,6 +49,8 @@ pub data Tally { seconds: F64 = 0.0, feeds: Int = 0, saves: Int = 0, crashes: In
 pub type Trip {
   pub readonly street: Street,
   pub readonly drains: List<Drain>,
+  pub readonly cats: List<Cat>,
+  pub readonly cars: List<Car>,
   pub readonly rig: Rig = Rig(),
   pub readonly keys: Keys = Keys(),
   pub readonly brake: Brake = Brake(),
@@ -49,6 +65,8 @@ pub fn Trip.new(route: Route, seed: Int) -> Trip {
   street = Street(route, seed)
   Trip {
     drains: places_of(:drain, street).map(at => Drain { at }),
+    cats: places_of(:cat, street).map(at => Cat(front_door_of(lot_at(at)))),
+    cars: places_of(:car, street).map(at => Car { at }),
     rng: random.stream(seed, 1),
     street,
   }
@@ -95,6 +113,31 @@ pub fn Trip.release(edit self, drop: Drop) {
   }
 }
 
+// Lists the most urgent first: open doors, then cats in the road, and then those on the piano.
+pub fn Trip.nuisances(self) -> List<Nuisance> {
+  var found = List<Nuisance>()
+  if @is_over() { return found }
+  for i, car in @cars {
+    if car.door == :open { found.push(:door(i)) }
+  }
+
+  for i, cat in reverse @cats {
+    if cat.is_a_nuisance() { found.push(:cat(i)) }
+  }
+
+  found
+}
+
+pub fn Trip.shoo(edit self, nuisance: Nuisance) {
+  if not @nuisances().has(nuisance) { return }
+  match nuisance {
+    :cat(i) => @cats[i].shoo()
+    :door(i) => @cars[i].door = :slammed
+  }
+
+  @events.push(:shooed(nuisance))
+}
+
 pub fn Trip.advance(edit self, seconds: F64, wants_brake: Bool) {
   count = (seconds / longest_tick).ceil().to_int_clamped(low: 1)
   tick = Tick.of(seconds / F64(count)) else return
@@ -111,12 +154,15 @@ fn Trip.roll(edit self, seconds: Tick) {
   @notice_change_from(earlier)
   @tug()
   @cross_drains()
+  @pass_cars(seconds)
+  @meet_cats(seconds)
   if @has_arrived() { @events.push(:arrived) }
   if @is_over() { @release(:on_the_road(0.0, 0.5)) }
 }
 
 fn Trip.conditions(self) -> Conditions {
-  Conditions { slope: @street.slope_at(@rig.distance), is_braking: @brake.is_on }
+  center = @cats.sum(cat => cat.pull_on(@rig.distance))
+  Conditions { slope: @street.slope_at(@rig.distance), center, is_braking: @brake.is_on }
 }
 
 fn Trip.notice_change_from(edit self, earlier: Pose) {
@@ -155,5 +201,28 @@ fn Trip.cross_drains(edit self) {
     drain.is_raised = false
     if @rig.bears_weight(id) { @rig.jolt(snag_jolt) }
     @events.push(:snagged(drain.at))
+  }
+}
+
+fn Trip.pass_cars(edit self, seconds: F64) {
+  for i in 0..@cars.size {
+    if not @cars[i].advance(seconds, @rig.distance + nose) { continue }
+    @rig.jolt(door_jolt)
+    @events.push(:hit_door(@cars[i].at))
+    @break_keys(keys_lost_to_a_door, :front)
+  }
+}
+
+// The jolt comes from the mover, who hauls on the rope at the sight of a cat in the air.
+fn Trip.meet_cats(edit self, seconds: F64) {
+  edge = @rig.distance + feed_offset(@rig.boards)
+  piano = Oncoming { middle: @rig.distance, edge, speed: @rig.speed }
+  for i in 0..@cats.size {
+    if not @cats[i].advance(seconds, piano) { continue }
+    @rig.jolt(cat_jolt)
+    @events.push(:cat_jumped)
+
+    // The lid isn't big enough for two.
+    for edit earlier in @cats[..i] { earlier.shoo() }
   }
 }

@@ -7,12 +7,13 @@ fn Trip.feed_one(edit self) {
   @release(:at_the_nose)
 }
 
-// Plays a whole trip, moving a board every `pace` seconds.
+// Plays a whole trip, moving a board and shooing everything away every `pace` seconds.
 fn played(route: Route, seed: Int, pace: F64) -> Trip {
   var trip = Trip(route, seed)
   while not trip.is_over() {
     if trip.tally.seconds > 900.0 { panic("the trip is stuck") }
     trip.feed_one()
+    for nuisance in trip.nuisances() { trip.shoo(nuisance) }
     trip.advance(pace, false)
   }
 
@@ -21,7 +22,7 @@ fn played(route: Route, seed: Int, pace: F64) -> Trip {
 
 // Starts a trip down a street that has no hazards.
 fn under_way() -> Trip {
-  var trip = Trip { ..Trip(:adagio, 1), drains: [] }
+  var trip = Trip { ..Trip(:adagio, 1), drains: [], cats: [], cars: [] }
   trip.feed_one()
   trip.advance(0.5, false)
   _ = trip.take_events()
@@ -95,4 +96,40 @@ test "once the trip is over, the piano stops and the count is final" {
   trip.advance(20.0, false)
   expect trip.rig.speed == 0.0 and trip.rig.distance < 122.0
   expect trip.tally == tally and trip.keys.working() == working
+}
+
+// Keeps the piano well supplied with boards.
+fn Trip.tend_until(edit self, is_done: fn(Trip) -> Bool) {
+  while not is_done(self) {
+    if @is_over() { panic("the trip ended first") }
+    @feed_one()
+    @advance(0.05, false)
+  }
+}
+
+test "a door that's left open costs five keys, and one that's slammed costs none" {
+  var trip = Trip { ..under_way(), cars: [Car { at: 12.0 }, Car { at: 30.0 }] }
+  trip.shoo(:door(0))  // This is too early to count.
+  trip.tend_until(it => it.rig.distance > 13.0)
+  expect trip.cars[0].door == :torn_off and trip.keys.working() == 83
+  trip.tend_until(it => it.nuisances() == [:door(1)])
+  trip.shoo(:door(1))
+  trip.tend_until(it => it.rig.distance > 35.0)
+  expect trip.cars[1].door == :slammed and trip.keys.working() == 83
+}
+
+test "a cat that's ignored rides along, and sways the balance until it's shooed" {
+  var trip = Trip { ..under_way(), cats: [Cat(13.0)] }
+  trip.tend_until(it => it.cats[0].mood == :sitting)
+  expect trip.conditions().center == 0.0
+  trip.tend_until(it => it.conditions().center > 0.25)
+  trip.tend_until(it => it.conditions().center < -0.25)
+  trip.shoo(:cat(0))
+  expect trip.conditions().center == 0.0 and trip.nuisances().is_empty()
+}
+
+test "a second cat chases the first off the lid" {
+  var trip = Trip { ..under_way(), cats: [Cat(13.0), Cat(25.0)] }
+  trip.tend_until(it => it.cats[1].mood == :riding)
+  expect trip.nuisances() == [:cat(1)]
 }

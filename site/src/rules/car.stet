@@ -1,0 +1,19 @@
+// A parked car, whose driver opens the door without looking.
+import ./point { approach }
+
+// The door opens when the piano's nose is this many meters away.
+const careless_distance = 6.5
+
+pub type Door = about_to_open | open | slammed | torn_off
+
+// `at` is the place of the door's hinge, and `swing` runs from 0 when it's shut to 1.
+pub data Car { at: F64, door: Door = :about_to_open, swing: F64 = 0.0 }
+
+// `nose` is a place on the street. Returns true if it has just hit the door.
+pub fn Car.advance(edit self, seconds: F64, nose: F64) -> Bool {
+  if @door == :about_to_open and @at - nose < careless_distance { @door = :open }
+  @swing = approach(@swing, if @door == :open { 1.0 } else { 0.0 }, 4.0 * seconds)
+  is_hit = @door == :open and nose >= @at
+  if is_hit { @door = :torn_off }
+  is_hit
+}
