@@ -4,6 +4,8 @@ pub Point is vector
 
 pub fn Point.new(x: F64, y: F64) -> Point { Point { x, y } }
 
+pub fn Point.pair(self) -> (F64, F64) { (@x, @y) }
+
 pub fn Point.distance_to(self, other: Point) -> F64 { (@x - other.x).hypot(@y - other.y) }
 
 // Turns the point clockwise about the origin.

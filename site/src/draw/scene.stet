@@ -1,0 +1,45 @@
+// Draws a whole frame, from back to front.
+import browser
+import ../camera { Camera }
+import ../rules/trip { Trip }
+import ./houses
+import ./pen { Pen }
+import ./road
+import ./sky { daylight_on }
+
+pub fn draw(pen: Pen, camera: Camera, trip: Trip) {
+  aim(pen, camera)
+  draw_scenery(pen, camera, trip)
+}
+
+// Fits the canvas to the screen's own pixels, and sets the pen to draw in the scene's meters.
+fn aim(pen: Pen, camera: Camera) {
+  density = min(window.device_pixel_ratio, 2.0)
+  (width, height) =
+    ((camera.width * density).to_int_clamped(), (camera.height * density).to_int_clamped())
+  canvas = pen.context.canvas
+  if canvas.width != width { canvas.width = width }
+  if canvas.height != height { canvas.height = height }
+
+  (scale, corner) = (camera.scale * density, camera.top_left())
+  pen.context.set_transform(scale, 0, 0, scale, -corner.x * scale, -corner.y * scale)
+  pen.context.line_cap = :round
+  pen.context.line_join = :round
+}
+
+fn draw_scenery(pen: Pen, camera: Camera, trip: Trip) {
+  (light, stretch) = (daylight_on(trip.street.route), camera.stretch(trip.rig.distance))
+  sky.draw(pen, camera, light)
+  houses.draw(pen, trip, stretch)
+  road.draw(pen, trip.street, stretch)
+
+  // Only the scenery is tinted, so that whatever matters to the player stands out from it.
+  corner = camera.top_left()
+  pen.box(
+    light.shade,
+    corner.x,
+    corner.y,
+    camera.width / camera.scale,
+    camera.height / camera.scale,
+  )
+}
