@@ -24,6 +24,6 @@ fn animate(canvas: HTMLCanvasElement) {
     now = await Window.next_frame()
     game.advance(min((now - last_frame) / 1000.0, longest_frame))
     last_frame = now
-    scene.draw(Pen { context }, game.camera, game.trip)
+    scene.draw(Pen { context }, game.camera, game.trip, game.motion)
   }
 }

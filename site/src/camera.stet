@@ -15,7 +15,7 @@ pub data Camera { width: F64, height: F64, scale: F64, anchor: Point, focus: Poi
 // The piano stays in one spot on the screen, so that it's easy to aim at.
 pub fn Camera.new(width: F64, height: F64, focus: Point) -> Camera {
   scale = max(min(width / narrowest_view, height / lowest_view), 1.0)
-  anchor = Point(max(0.38 * width, 5.4 * scale), 0.6 * height)
+  anchor = Point(max(0.38 * width, 5.4 * scale), 0.64 * height)
   Camera { width, height, scale, anchor, focus }
 }
 

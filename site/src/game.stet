@@ -1,8 +1,10 @@
 // The state of the game that's being played.
 import ./camera { Camera }
+import ./motion { Motion }
 import ./rules/trip { Trip }
 
 pub var trip = Trip(:adagio, 1)
+pub var motion = Motion(@trip)
 
 var window_size = Window.size()
 
@@ -16,4 +18,7 @@ task follow_window {
   }
 }
 
-pub fn advance(seconds: F64) { @trip.advance(seconds, false) }
+pub fn advance(seconds: F64) {
+  @trip.advance(seconds, false)
+  @motion.advance(seconds, @trip)
+}

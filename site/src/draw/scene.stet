@@ -1,15 +1,25 @@
 // Draws a whole frame, from back to front.
 import browser
 import ../camera { Camera }
+import ../motion { Motion }
 import ../rules/trip { Trip }
 import ./houses
+import ./movers
 import ./pen { Pen }
+import ./piano
 import ./road
+import ./skateboards
 import ./sky { daylight_on }
 
-pub fn draw(pen: Pen, camera: Camera, trip: Trip) {
+pub fn draw(pen: Pen, camera: Camera, trip: Trip, motion: Motion) {
   aim(pen, camera)
   draw_scenery(pen, camera, trip)
+  piano.draw_footing(pen, trip)
+  movers.draw(pen, trip, motion)
+  piano.draw(pen, trip, motion.hoist)
+  skateboards.draw(pen, trip, motion, :in_line)
+  skateboards.draw(pen, trip, motion, :loose)
+  skateboards.draw(pen, trip, motion, :held)
 }
 
 // Fits the canvas to the screen's own pixels, and sets the pen to draw in the scene's meters.

@@ -1,6 +1,7 @@
 // The piano's keys, and which of them still work.
 
 pub const key_count = 88
+pub const white_count = 52
 
 // Keys are numbered from the lowest A.
 pub type Key = Int where 0 <= it < key_count
@@ -43,3 +44,13 @@ pub fn Keys.break_near(edit self, aim: Key) -> Key? {
 }
 
 pub fn is_black(key: Key) -> Bool { key % 12 is 1 | 4 | 6 | 9 | 11 }
+
+// A key's place and width on the keyboard are measured in white keys.
+pub fn left_edge(key: Key) -> F64 {
+  within_octave = [0.0, 0.7, 1.0, 2.0, 2.7, 3.0, 3.7, 4.0, 5.0, 5.7, 6.0, 6.7]
+  7.0 * F64(key / 12) + within_octave[key % 12]
+}
+
+pub fn width_of(key: Key) -> F64 {
+  if is_black(key) { 0.6 } else { 1.0 }
+}

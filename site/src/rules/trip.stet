@@ -84,6 +84,8 @@ pub fn Trip.meters_left(self) -> Int {
   (@street.route.length - @rig.distance).ceil().to_int_clamped(low: 0)
 }
 
+pub fn Trip.center_of_mass(self) -> F64 { @cats.sum(cat => cat.pull_on(@rig.distance)) }
+
 // Returns what has happened since the last call.
 pub fn Trip.take_events(edit self) -> List<Event> { replace(edit @events, []) }
 
@@ -161,8 +163,11 @@ fn Trip.roll(edit self, seconds: Tick) {
 }
 
 fn Trip.conditions(self) -> Conditions {
-  center = @cats.sum(cat => cat.pull_on(@rig.distance))
-  Conditions { slope: @street.slope_at(@rig.distance), center, is_braking: @brake.is_on }
+  Conditions {
+    slope: @street.slope_at(@rig.distance),
+    center: @center_of_mass(),
+    is_braking: @brake.is_on,
+  }
 }
 
 fn Trip.notice_change_from(edit self, earlier: Pose) {

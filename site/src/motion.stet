@@ -1,0 +1,48 @@
+// In the rules, a board changes place at once, and so does a piano that's picked up. This lets the
+// picture glide after them.
+import ./layout { beside_piano, board_spot }
+import ./rules/boards { board_count, board_height }
+import ./rules/point { Point, approach }
+import ./rules/trip { Trip }
+
+const carrying_height = 0.28
+
+pub data Motion {
+  // Where each board is drawn, measured from the piano.
+  boards: List<Point>,
+  // How far the piano is above the height of the boards.
+  hoist: F64 = carrying_height,
+  // This runs from 0 when the movers are at their posts to 1 when they have hold of the piano.
+  rescue: F64 = 1.0,
+  clock: F64 = 0.0,
+}
+
+pub fn Motion.new(trip: Trip) -> Motion {
+  Motion {
+    boards: List.filled_by(board_count, id => board_spot(trip, id) - beside_piano(trip, 0.0)),
+  }
+}
+
+pub fn Motion.advance(edit self, seconds: F64, trip: Trip) {
+  pose = trip.rig.pose
+  height = match pose.stance {
+    :carried => carrying_height
+    :grounded if pose.tilt == 0.0 => -board_height
+    else => 0.0
+  }
+
+  @clock += seconds
+  @hoist = approach(@hoist, height, 2.0 * seconds)
+  @rescue = approach(@rescue, if trip.rig.is_rolling() { 0.0 } else { 1.0 }, 1.8 * seconds)
+  for id in 0..board_count {
+    goal = board_spot(trip, id)
+    @boards[id] = glide(@boards[id], goal - beside_piano(trip, 0.0), seconds)
+  }
+}
+
+// Covers a long way quickly, and keeps up exactly with anything that's only rolling.
+fn glide(from: Point, to: Point, seconds: F64) -> Point {
+  gap = from.distance_to(to)
+  step = (7.0 + 20.0 * gap) * seconds
+  if gap <= step { to } else { from + (to - from) * (step / gap) }
+}

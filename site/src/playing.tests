@@ -1,0 +1,18 @@
+// Helpers for page tests. Their pixels are worked out by hand, and not by the page's own camera.
+import test_tabs { BrowserTab, css, open_blank_tab, wait }
+
+// In a window of 1000 by 500, a meter is 50 pixels, and the piano stands at (380, 320).
+pub fn open_game(address: Str = "/") -> BrowserTab {
+  tab = open_blank_tab()
+  tab.resize(1000, 500)
+  tab.set_frame_rate(10)
+  tab.visit(address)
+  wait(200ms)
+  tab
+}
+
+// Reads the canvas, as in "#ff6b81".
+pub fn color(tab: BrowserTab, x: F64, y: F64) -> Text {
+  pixel = tab.color_at(css("canvas"), x, y)
+  "#{pixel.r.hex(2)}{pixel.g.hex(2)}{pixel.b.hex(2)}"
+}
