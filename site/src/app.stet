@@ -1,5 +1,7 @@
 // The page: a canvas that fills the window, with the controls and menus on top of it.
 import browser
+import ./coach
+import ./controls
 import ./draw/pen { Pen }
 import ./draw/scene
 import ./game
@@ -13,7 +15,12 @@ view Page() {
       role="img"
       aria-label="A piano on skateboards, on a hilly street"
       on.mount={await animate(element)}
+      on.pointerdown={controls.press(event)}
+      on.pointermove={controls.move(event)}
+      on.pointerup={controls.lift(event)}
+      on.pointercancel={controls.cancel(event)}
     ></canvas>
+    <p class="coach" role="status">{coach.advice(game.trip)}</p>
   </main>
 }
 
@@ -22,7 +29,7 @@ fn animate(canvas: HTMLCanvasElement) {
   var last_frame = await Window.next_frame()
   loop {
     now = await Window.next_frame()
-    game.advance(min((now - last_frame) / 1000.0, longest_frame))
+    game.advance(min((now - last_frame) / 1000.0, longest_frame), controls.hand)
     last_frame = now
     scene.draw(Pen { context }, game.camera, game.trip, game.motion)
   }

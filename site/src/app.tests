@@ -1,5 +1,5 @@
 import test_tabs { TestColor, css, open_tab, wait }
-import ./playing { color, open_game }
+import ./playing { color, start_game }
 
 with test_tabs
 
@@ -14,7 +14,7 @@ test "the road is drawn across the window, whatever its size" {
 }
 
 test "all five boards are drawn, three behind the piano and two under it" {
-  tab = open_game()
+  tab = start_game()
   decks = [(177.0, 348.0), (222.0, 342.0), (267.0, 336.0), (335.0, 308.0), (385.0, 308.0)]
   expect decks.map(((x, y)) => color(tab, x, y))
     == ["#ff6b81", "#ffd23f", "#3fd8e0", "#ff9440", "#c79bff"]

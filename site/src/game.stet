@@ -1,7 +1,9 @@
 // The state of the game that's being played.
 import ./camera { Camera }
 import ./motion { Motion }
-import ./rules/trip { Trip }
+import ./rules/boards { BoardId }
+import ./rules/point { Point }
+import ./rules/trip { Drop, Trip }
 
 pub var trip = Trip(:adagio, 1)
 pub var motion = Motion(@trip)
@@ -18,7 +20,11 @@ task follow_window {
   }
 }
 
-pub fn advance(seconds: F64) {
+pub fn advance(seconds: F64, hand: Point?) {
   @trip.advance(seconds, false)
-  @motion.advance(seconds, @trip)
+  @motion.advance(seconds, @trip, hand)
 }
+
+pub fn grab(id: BoardId) { @trip.grab(id) }
+
+pub fn release(drop: Drop) { @trip.release(drop) }

@@ -7,6 +7,9 @@ import ./rules/trip { Trip }
 
 const carrying_height = 0.28
 
+// A board is held by its deck.
+const hand_to_wheels = Point { y: 0.29 }
+
 pub data Motion {
   // Where each board is drawn, measured from the piano.
   boards: List<Point>,
@@ -14,6 +17,7 @@ pub data Motion {
   hoist: F64 = carrying_height,
   // This runs from 0 when the movers are at their posts to 1 when they have hold of the piano.
   rescue: F64 = 1.0,
+  hand: Point? = none,
   clock: F64 = 0.0,
 }
 
@@ -23,7 +27,7 @@ pub fn Motion.new(trip: Trip) -> Motion {
   }
 }
 
-pub fn Motion.advance(edit self, seconds: F64, trip: Trip) {
+pub fn Motion.advance(edit self, seconds: F64, trip: Trip, hand: Point?) {
   pose = trip.rig.pose
   height = match pose.stance {
     :carried => carrying_height
@@ -32,10 +36,16 @@ pub fn Motion.advance(edit self, seconds: F64, trip: Trip) {
   }
 
   @clock += seconds
+  @hand = hand
   @hoist = approach(@hoist, height, 2.0 * seconds)
   @rescue = approach(@rescue, if trip.rig.is_rolling() { 0.0 } else { 1.0 }, 1.8 * seconds)
   for id in 0..board_count {
-    goal = board_spot(trip, id)
+    goal = if trip.rig.held() == some(id) and hand is some(point) {
+      point + hand_to_wheels
+    } else {
+      board_spot(trip, id)
+    }
+
     @boards[id] = glide(@boards[id], goal - beside_piano(trip, 0.0), seconds)
   }
 }

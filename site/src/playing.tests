@@ -2,9 +2,10 @@
 import test_tabs { BrowserTab, css, open_blank_tab, wait }
 
 // In a window of 1000 by 500, a meter is 50 pixels, and the piano stands at (380, 320).
-pub fn open_game(address: Str = "/") -> BrowserTab {
+pub fn start_game(address: Str = "/") -> BrowserTab {
   tab = open_blank_tab()
   tab.resize(1000, 500)
+  tab.add_touch_screen()
   tab.set_frame_rate(10)
   tab.visit(address)
   wait(200ms)
@@ -16,3 +17,14 @@ pub fn color(tab: BrowserTab, x: F64, y: F64) -> Text {
   pixel = tab.color_at(css("canvas"), x, y)
   "#{pixel.r.hex(2)}{pixel.g.hex(2)}{pixel.b.hex(2)}"
 }
+
+pub fn point(tab: BrowserTab, x: F64, y: F64) { tab.point_at(css("canvas"), x, y) }
+
+pub fn drag(tab: BrowserTab, from: (F64, F64), to: (F64, F64)) {
+  point(tab, from.0, from.1)
+  tab.pointer_down()
+  point(tab, to.0, to.1)
+  tab.pointer_up()
+}
+
+pub fn advice(tab: BrowserTab) -> Text { tab.texts(css(".coach")).join("") }

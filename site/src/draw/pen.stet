@@ -31,13 +31,13 @@ pub fn Pen.shape(self, color: Str, corners: [(F64, F64)]) {
 
 pub fn Pen.line(self, color: Str, width: F64, points: [(F64, F64)]) {
   @trace(points)
-  @stroke(color, width)
+  @outline(color, width)
 }
 
 pub fn Pen.curve(self, color: Str, width: F64, from: (F64, F64), via: (F64, F64), to: (F64, F64)) {
   @trace([from])
   @context.quadratic_curve_to(via.0, via.1, to.0, to.1)
-  @stroke(color, width)
+  @outline(color, width)
 }
 
 // Runs `draw` with the origin moved to `at`. A `facing` of -1 mirrors the drawing.
@@ -74,7 +74,8 @@ fn Pen.fill(self, color: Str) {
   @context.fill()
 }
 
-fn Pen.stroke(self, color: Str, width: F64) {
+// Draws a line around the shape that was drawn last.
+pub fn Pen.outline(self, color: Str, width: F64) {
   @context.stroke_style = color
   @context.line_width = width
   @context.stroke()

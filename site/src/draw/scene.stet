@@ -3,6 +3,7 @@ import browser
 import ../camera { Camera }
 import ../motion { Motion }
 import ../rules/trip { Trip }
+import ./guides
 import ./houses
 import ./movers
 import ./pen { Pen }
@@ -17,6 +18,11 @@ pub fn draw(pen: Pen, camera: Camera, trip: Trip, motion: Motion) {
   piano.draw_footing(pen, trip)
   movers.draw(pen, trip, motion)
   piano.draw(pen, trip, motion.hoist)
+  if not trip.is_over() {
+    guides.draw_slot(pen, trip, motion.hand)
+    guides.draw_arrow(pen, trip, motion.clock)
+  }
+
   skateboards.draw(pen, trip, motion, :in_line)
   skateboards.draw(pen, trip, motion, :loose)
   skateboards.draw(pen, trip, motion, :held)

@@ -13,6 +13,9 @@ pub const tail = -1.5
 // A mover sweeps stray boards along at this offset, so none is ever left behind.
 pub const broom = -4.5
 
+// Even the narrowest window shows this far ahead.
+const farthest_drop = 5.0
+
 // A lane is a place across the road. The piano rides in lane 0, and this is the gutter.
 pub const gutter = 1.0
 
@@ -128,10 +131,10 @@ pub fn drift(edit boards: Boards, travel: F64, seconds: F64) {
   }
 }
 
-// Sets a board down on the open road, where it's clear of the piano and ahead of the broom.
+// Sets a board down on the open road, where it's clear of the piano but still in view.
 pub fn Board.set_down(edit self, offset: F64, lane: F64) {
   @place = :loose
-  @offset = max(offset, broom)
+  @offset = offset.clamp(broom, farthest_drop)
   @lane = lane.clamp(0.3, gutter)
   @veer = gentle_veer
 }

@@ -1,0 +1,22 @@
+// One sentence about whatever the player should attend to now.
+import ./rules/rig { boards_to_start }
+import ./rules/trip { Trip }
+
+pub fn advice(trip: Trip) -> Text {
+  rig = trip.rig
+  missing = boards_to_start - rig.boards_in_line()
+  match rig.pose.stance {
+    :carried if missing > 0 => return "Drag {missing.with_noun("more board", "more boards")} under the front, and the movers will let go."
+    :carried => return "Here we go!"
+    :grounded => return "Ouch."
+    :tipping if rig.pose.end == :front => return "It's tipping! Get a board under the front!"
+    :tipping => return "It's tipping backward! Brake to throw its weight forward."
+    :level | :righting => {}
+  }
+
+  if trip.grip is some(id) and rig.bears_weight(id) {
+    return "That board is bearing weight. Hold on, and it's yours when it slips out."
+  }
+
+  "Keep feeding boards under the front."
+}

@@ -1,0 +1,36 @@
+// Marks that show the player where a board should go.
+import browser
+import ../layout { board_spot, drop_at, feed_spot, slope_beside_piano }
+import ../rules/boards { from_the_back, nose }
+import ../rules/point { Point }
+import ../rules/rig { boards_to_start }
+import ../rules/trip { Trip }
+import ./pen { Pen, ivory }
+
+// Outlines the next board's place, and lights it up when letting go would put the board there.
+pub fn draw_slot(pen: Pen, trip: Trip, hand: Point?) {
+  is_holding = trip.rig.held() is not none
+  is_aimed = is_holding and hand is some(point) and drop_at(trip, point) == :at_the_nose
+  pen.faded(if is_holding or not trip.rig.is_rolling() { 1.0 } else { 0.4 }, () => {
+    pen.placed(feed_spot(trip), angle: slope_beside_piano(trip, nose), () => {
+      pen.box(if is_aimed { "#6ff0a0" } else { "#ffffff30" }, -0.46, -0.32, 0.92, 0.36, radius: 0.1)
+      pen.context.set_line_dash([0.09, 0.09])
+      pen.outline(ivory, 0.04)
+    })
+  })
+}
+
+// While the movers wait, an arrow leads from the nearest loose board to the slot.
+pub fn draw_arrow(pen: Pen, trip: Trip, clock: F64) {
+  rig = trip.rig
+  if rig.pose.stance != :carried or rig.boards_in_line() >= boards_to_start { return }
+  if trip.grip is not none { return }
+  id = from_the_back(rig.boards, :loose).last() else return
+  (from, to) = (board_spot(trip, id) + Point(0.2, 0.15), feed_spot(trip) + Point(0.0, 0.2))
+  pen.placed(to, () => {
+    pen.line(ivory, 0.08, [(-0.28, 0.1), (0.0, 0.0), (0.06, 0.29)])
+    pen.context.set_line_dash([0.12, 0.18])
+    pen.context.line_dash_offset = -clock
+    pen.curve(ivory, 0.08, (from - to).pair(), (-1.0, 1.5), (0.0, 0.0))
+  })
+}
