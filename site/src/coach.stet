@@ -18,5 +18,21 @@ pub fn advice(trip: Trip) -> Text {
     return "That board is bearing weight. Hold on, and it's yours when it slips out."
   }
 
+  match trip.nuisances().first() {
+    some(:door(_)) => return "Tap the car door to slam it shut."
+    some(:cat(i)) if trip.cats[i].mood == :riding =>
+      return "That cat is upsetting the balance. Tap it."
+    some(:cat(_)) => return "Tap the cat to shoo it."
+    none => {}
+  }
+
+  if trip.drains.any(drain => drain.is_raised and 0.0 < drain.at - rig.distance < 8.0) {
+    return "A drain is coming. It will snag a board, so have a spare ready."
+  }
+
+  if rig.boards.any(board => board.is_wet and board.place == :in_line) {
+    return "A board that's been in the gutter is wet, and slips out sooner."
+  }
+
   "Keep feeding boards under the front."
 }

@@ -3,7 +3,7 @@ import ./game
 import ./layout
 import ./rules/point { Point }
 
-// The pointer that has hold of a board. Any others are ignored until it lets go.
+// The pointer that has hold of a board. Another finger can shoo, but can't take a second board.
 data Drag { pointer: Int, pixel: Point }
 
 var drag: Drag? = none
@@ -12,11 +12,15 @@ var drag: Drag? = none
 pub live hand: Point? = @drag.map(drag => game.camera.to_scene(drag.pixel))
 
 pub fn press(event: PointerEvent) {
-  if event.button != 0 or @drag is not none { return }
+  if event.button != 0 { return }
   pixel = Point(event.x, event.y)
-  id = layout.board_near(game.trip, game.camera.to_scene(pixel)) else return
-  @drag = Drag { pointer: event.id, pixel }
-  game.grab(id)
+  point = game.camera.to_scene(pixel)
+  if layout.nuisance_near(game.trip, game.camera, point) is some(nuisance) {
+    game.shoo(nuisance)
+  } else if @drag is none and layout.board_near(game.trip, point) is some(id) {
+    @drag = Drag { pointer: event.id, pixel }
+    game.grab(id)
+  }
 }
 
 pub fn move(event: PointerEvent) {

@@ -1,5 +1,5 @@
 import test_tabs { css, wait }
-import ./playing { advice, color, drag, point, start_game }
+import ./playing { advice, color, drag, feed_until, point, start_game, tap }
 
 with test_tabs
 
@@ -33,7 +33,7 @@ test "a board that's dropped far from the front lands on the road, within reach"
   expect color(tab, 630.0, 365.0) == pink
   drag(tab, (630.0, 365.0), (455.0, 313.0))
   wait(1s)
-  expect advice(tab) == rolling
+  expect advice(tab) == "A board that's been in the gutter is wet, and slips out sooner."
 }
 
 test "a board comes out from under a piano that's held up, but not one that's resting on it" {
@@ -68,4 +68,17 @@ test "a second finger can't take over a drag, and a canceled drag feeds nothing"
   tab.cancel_touch()
   wait(3s)
   expect color(tab, 470.0, 365.0) == pink and advice(tab) == needs_one
+}
+
+test "a tap slams a door or shoos a cat, but not if it misses" {
+  set_time_limit(2m)
+  tab = start_game()
+  feed_until(tab, () => advice(tab) == "Tap the car door to slam it shut.")
+  tap(tab, 550.0, 100.0)
+  expect advice(tab) == "Tap the car door to slam it shut."
+  tap(tab, 750.0, 310.0)
+  expect advice(tab) == rolling
+  feed_until(tab, () => advice(tab) == "Tap the cat to shoo it.")
+  tap(tab, 830.0, 250.0)
+  expect advice(tab) == rolling
 }

@@ -3,9 +3,9 @@ import ./camera { Camera }
 import ./motion { Motion }
 import ./rules/boards { BoardId }
 import ./rules/point { Point }
-import ./rules/trip { Drop, Trip }
+import ./rules/trip { Drop, Nuisance, Trip }
 
-pub var trip = Trip(:adagio, 1)
+pub var trip = Trip(:adagio, 5)
 pub var motion = Motion(@trip)
 
 var window_size = Window.size()
@@ -28,3 +28,5 @@ pub fn advance(seconds: F64, hand: Point?) {
 pub fn grab(id: BoardId) { @trip.grab(id) }
 
 pub fn release(drop: Drop) { @trip.release(drop) }
+
+pub fn shoo(nuisance: Nuisance) { @trip.shoo(nuisance) }

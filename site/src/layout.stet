@@ -1,12 +1,13 @@
 // Where things are in the scene. Drawing and pointing both go by this, so they can't disagree.
-import ./camera { lane_depth, spot }
+import ./camera { Camera, lane_depth, spot }
 import ./rules/boards { BoardId, board_count, feed_offset, nose }
 import ./rules/point { Point }
-import ./rules/trip { Drop, Trip }
+import ./rules/trip { Drop, Nuisance, Trip }
 
-// The player can miss a board, or its place under the nose, by this many meters.
+// The player can miss a board, its place under the nose, or a cat or a door, by this many meters.
 const grab_radius = 1.1
 const feed_radius = 1.7
+const shoo_radius = 1.3
 
 // Finds a spot on the road by its offset from the piano.
 pub fn beside_piano(trip: Trip, offset: F64, lane: F64 = 0.0) -> Point {
@@ -45,4 +46,27 @@ pub fn drop_at(trip: Trip, point: Point) -> Drop {
 pub fn road_under(trip: Trip, point: Point) -> Drop {
   offset = (point.x - beside_piano(trip, 0.0).x) / slope_beside_piano(trip, 0.0).cos()
   :on_the_road(offset, (point.y - beside_piano(trip, offset).y) / lane_depth)
+}
+
+pub fn nuisance_spot(trip: Trip, nuisance: Nuisance) -> Point {
+  (at, lane, height) = match nuisance {
+    :door(i) => (trip.cars[i].at, 0.0, 1.0)
+    :cat(i) => (trip.cats[i].at, trip.cats[i].lane, trip.cats[i].height + 0.3)
+  }
+
+  spot(trip.street, at, lane) + Point(0.0, -height).turned(trip.street.slope_at(at))
+}
+
+// A warning hangs over each nuisance, and waits at the window's edge for one that isn't in view.
+pub fn warning_spot(trip: Trip, camera: Camera, nuisance: Nuisance) -> Point {
+  below = nuisance_spot(trip, nuisance)
+  rise = if nuisance is :door(_) { 1.9 } else { 1.2 }
+  Point(min(below.x, camera.bottom_right().x - 0.85), below.y - rise)
+}
+
+pub fn nuisance_near(trip: Trip, camera: Camera, point: Point) -> Nuisance? {
+  trip.nuisances().first_where(nuisance => {
+    spots = [nuisance_spot(trip, nuisance), warning_spot(trip, camera, nuisance)]
+    spots.any(target => target.distance_to(point) < shoo_radius)
+  })
 }

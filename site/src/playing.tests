@@ -28,3 +28,16 @@ pub fn drag(tab: BrowserTab, from: (F64, F64), to: (F64, F64)) {
 }
 
 pub fn advice(tab: BrowserTab) -> Text { tab.texts(css(".coach")).join("") }
+
+// Drags a board from behind the piano to its front twice a second, for up to two minutes.
+pub fn feed_until(tab: BrowserTab, is_done: fn() -> Bool) {
+  for _ in 0..240 {
+    if is_done() { return }
+    drag(tab, (225.0, 335.0), (470.0, 330.0))
+    wait(500ms)
+  }
+
+  panic("it never happened")
+}
+
+pub fn tap(tab: BrowserTab, x: F64, y: F64) { drag(tab, (x, y), (x, y)) }

@@ -1,11 +1,12 @@
-// Marks that show the player where a board should go.
+// Marks that show the player where a board should go, and what to shoo away.
 import browser
-import ../layout { board_spot, drop_at, feed_spot, slope_beside_piano }
+import ../camera { Camera }
+import ../layout { board_spot, drop_at, feed_spot, slope_beside_piano, warning_spot }
 import ../rules/boards { from_the_back, nose }
 import ../rules/point { Point }
 import ../rules/rig { boards_to_start }
 import ../rules/trip { Trip }
-import ./pen { Pen, ivory }
+import ./pen { Pen, ink, ivory }
 
 // Outlines the next board's place, and lights it up when letting go would put the board there.
 pub fn draw_slot(pen: Pen, trip: Trip, hand: Point?) {
@@ -33,4 +34,15 @@ pub fn draw_arrow(pen: Pen, trip: Trip, clock: F64) {
     pen.context.line_dash_offset = -clock
     pen.curve(ivory, 0.08, (from - to).pair(), (-1.0, 1.5), (0.0, 0.0))
   })
+}
+
+pub fn draw_warnings(pen: Pen, camera: Camera, trip: Trip) {
+  for nuisance in trip.nuisances() {
+    pen.placed(warning_spot(trip, camera, nuisance), () => {
+      pen.shape(ink, [(-0.18, 0.25), (0.18, 0.25), (0.0, 0.52)])
+      pen.box("#ffc233", -0.75, -0.29, 1.5, 0.58, radius: 0.29)
+      pen.outline(ink, 0.05)
+      pen.write(ink, if nuisance is :door(_) { "Slam!" } else { "Shoo!" }, 0.0, 0.02, 0.38)
+    })
+  }
 }

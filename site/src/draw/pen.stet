@@ -40,6 +40,23 @@ pub fn Pen.curve(self, color: Str, width: F64, from: (F64, F64), via: (F64, F64)
   @outline(color, width)
 }
 
+// Centers words on a point. They're set large and shrunk, since browsers round a tiny font size up.
+pub fn Pen.write(self, color: Str, words: Str, x: F64, y: F64, height: F64, halo: Str? = none) {
+  @placed(Point(x, y), size: height / 40.0, () => {
+    @context.font = "bold 40px Georgia, serif"
+    @context.text_align = :center
+    @context.text_baseline = :middle
+    if halo is some(edge) {
+      @context.stroke_style = edge
+      @context.line_width = 9
+      @context.stroke_text(words, 0, 0)
+    }
+
+    @context.fill_style = color
+    @context.fill_text(words, 0, 0)
+  })
+}
+
 // Runs `draw` with the origin moved to `at`. A `facing` of -1 mirrors the drawing.
 pub fn Pen.placed(
   self,

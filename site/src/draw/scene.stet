@@ -1,10 +1,13 @@
 // Draws a whole frame, from back to front.
 import browser
-import ../camera { Camera }
+import ../camera { Camera, Stretch }
 import ../motion { Motion }
 import ../rules/trip { Trip }
+import ./cars
+import ./cats
 import ./guides
 import ./houses
+import ./landmarks
 import ./movers
 import ./pen { Pen }
 import ./piano
@@ -15,6 +18,7 @@ import ./sky { daylight_on }
 pub fn draw(pen: Pen, camera: Camera, trip: Trip, motion: Motion) {
   aim(pen, camera)
   draw_scenery(pen, camera, trip)
+  draw_street_life(pen, camera.stretch(trip.rig.distance), trip, motion)
   piano.draw_footing(pen, trip)
   movers.draw(pen, trip, motion)
   piano.draw(pen, trip, motion.hoist)
@@ -25,6 +29,11 @@ pub fn draw(pen: Pen, camera: Camera, trip: Trip, motion: Motion) {
 
   skateboards.draw(pen, trip, motion, :in_line)
   skateboards.draw(pen, trip, motion, :loose)
+  for cat in trip.cats {
+    if cat.mood == :riding { cats.draw(pen, trip, cat, motion.hoist, motion.clock) }
+  }
+
+  guides.draw_warnings(pen, camera, trip)
   skateboards.draw(pen, trip, motion, :held)
 }
 
@@ -58,4 +67,16 @@ fn draw_scenery(pen: Pen, camera: Camera, trip: Trip) {
     camera.width / camera.scale,
     camera.height / camera.scale,
   )
+}
+
+fn draw_street_life(pen: Pen, stretch: Stretch, trip: Trip, motion: Motion) {
+  landmarks.draw(pen, trip, stretch)
+  for car in trip.cars {
+    if stretch.has(car.at) { cars.draw(pen, trip.street, car) }
+  }
+
+  for cat in trip.cats {
+    if cat.mood is :indoors | :riding or not stretch.has(cat.at) { continue }
+    cats.draw(pen, trip, cat, motion.hoist, motion.clock)
+  }
 }

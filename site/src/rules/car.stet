@@ -6,7 +6,7 @@ const careless_distance = 6.5
 
 pub type Door = about_to_open | open | slammed | torn_off
 
-// `at` is the place of the door's hinge, and `swing` runs from 0 when it's shut to 1.
+// `at` is the place where the door blocks the road, and `swing` runs from 0 when it's shut to 1.
 pub data Car { at: F64, door: Door = :about_to_open, swing: F64 = 0.0 }
 
 // `nose` is a place on the street. Returns true if it has just hit the door.
