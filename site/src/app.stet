@@ -10,7 +10,7 @@ import ./game
 const longest_frame = 0.1
 
 view Page() {
-  <main>
+  <main on.keydown={controls.key_down(event)} on.keyup={controls.key_up(event)}>
     <canvas
       role="img"
       aria-label="A piano on skateboards, on a hilly street"
@@ -29,8 +29,12 @@ fn animate(canvas: HTMLCanvasElement) {
   var last_frame = await Window.next_frame()
   loop {
     now = await Window.next_frame()
-    game.advance(min((now - last_frame) / 1000.0, longest_frame), controls.hand)
+    game.advance(
+      min((now - last_frame) / 1000.0, longest_frame),
+      controls.hand,
+      controls.wants_brake,
+    )
     last_frame = now
-    scene.draw(Pen { context }, game.camera, game.trip, game.motion)
+    scene.draw(Pen { context }, game.camera, game.trip, game.motion, game.glove)
   }
 }

@@ -1,4 +1,5 @@
-// Turns the pointer into moves in the game.
+// Turns the pointer and the keys into moves in the game.
+import widgets/shortcuts { Command }
 import ./game
 import ./layout
 import ./rules/point { Point }
@@ -6,7 +7,18 @@ import ./rules/point { Point }
 // The pointer that has hold of a board. Another finger can shoo, but can't take a second board.
 data Drag { pointer: Int, pixel: Point }
 
+pub type Action = snatch | feed | shoo | brake
+
+pub const commands: List<Command<Action>> = [
+  Command { id: Action.snatch, label: "Snatch a board", keys: "left" },
+  Command { id: Action.feed, label: "Feed it under the front", keys: "right" },
+  Command { id: Action.shoo, label: "Shoo a cat or slam a door", keys: "up" },
+  Command { id: Action.brake, label: "Brake (hold)", keys: "space" },
+]
+
 var drag: Drag? = none
+var listener = shortcuts.Listener()
+pub var wants_brake = false
 
 // Where the player's hand is in the scene.
 pub live hand: Point? = @drag.map(drag => game.camera.to_scene(drag.pixel))
@@ -41,4 +53,27 @@ pub fn cancel(event: PointerEvent) {
 pub fn let_go() {
   if @hand is some(hand) { game.release(layout.road_under(game.trip, hand)) }
   @drag = none
+  @wants_brake = false
+}
+
+pub fn set_brake(is_on: Bool) { @wants_brake = is_on }
+
+pub fn key_down(event: KeyEvent) {
+  chosen = @listener.press(event, commands) else return
+  match chosen {
+    :snatch => if @drag is none { game.send_glove_back() }
+    :feed => game.send_glove_forward()
+    :shoo => if not event.repeat and game.trip.nuisances().first() is some(first) {
+      game.shoo(first)
+    }
+    :brake => @wants_brake = true
+  }
+}
+
+pub fn key_up(event: KeyEvent) {
+  if event.key != " " or not @wants_brake { return }
+
+  // Otherwise, this would also press whichever button has the focus.
+  event.prevent_default()
+  @wants_brake = false
 }

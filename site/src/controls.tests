@@ -1,5 +1,5 @@
 import test_tabs { css, wait }
-import ./playing { advice, color, drag, feed_until, point, start_game, tap }
+import ./playing { advice, color, drag, feed_by_keyboard, feed_until, point, start_game, tap }
 
 with test_tabs
 
@@ -81,4 +81,20 @@ test "a tap slams a door or shoos a cat, but not if it misses" {
   feed_until(tab, () => advice(tab) == "Tap the cat to shoo it.")
   tap(tab, 830.0, 250.0)
   expect advice(tab) == rolling
+}
+
+test "the arrow keys feed a board" {
+  tab = start_game()
+  feed_by_keyboard(tab)
+  wait(2s)
+  expect advice(tab) == rolling
+}
+
+test "the pointer can take over from a glove that's holding a board" {
+  tab = start_game()
+  tab.press("left")
+  wait(1s)
+  drag(tab, (177.0, 348.0), (455.0, 313.0))
+  wait(500ms)
+  expect color(tab, 425.0, 308.0) == pink and advice(tab) == rolling
 }

@@ -1,6 +1,7 @@
 // Where things are in the scene. Drawing and pointing both go by this, so they can't disagree.
 import ./camera { Camera, lane_depth, spot }
 import ./rules/boards { BoardId, board_count, feed_offset, nose }
+import ./rules/glove { Glove }
 import ./rules/point { Point }
 import ./rules/trip { Drop, Nuisance, Trip }
 
@@ -22,6 +23,10 @@ pub fn slope_beside_piano(trip: Trip, offset: F64) -> F64 {
 pub fn board_spot(trip: Trip, id: BoardId) -> Point {
   board = trip.rig.boards[id]
   beside_piano(trip, board.offset, lane: board.lane)
+}
+
+pub fn glove_spot(trip: Trip, glove: Glove) -> Point {
+  beside_piano(trip, glove.offset, lane: glove.lane) - Point(0.0, 0.35)
 }
 
 pub fn feed_spot(trip: Trip) -> Point { beside_piano(trip, feed_offset(trip.rig.boards)) }

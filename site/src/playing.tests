@@ -41,3 +41,8 @@ pub fn feed_until(tab: BrowserTab, is_done: fn() -> Bool) {
 }
 
 pub fn tap(tab: BrowserTab, x: F64, y: F64) { drag(tab, (x, y), (x, y)) }
+
+pub fn feed_by_keyboard(tab: BrowserTab) {
+  tab.press("left")
+  tab.press("right")
+}

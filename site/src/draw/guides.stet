@@ -1,8 +1,9 @@
 // Marks that show the player where a board should go, and what to shoo away.
 import browser
 import ../camera { Camera }
-import ../layout { board_spot, drop_at, feed_spot, slope_beside_piano, warning_spot }
+import ../layout { board_spot, drop_at, feed_spot, glove_spot, slope_beside_piano, warning_spot }
 import ../rules/boards { from_the_back, nose }
+import ../rules/glove { Glove }
 import ../rules/point { Point }
 import ../rules/rig { boards_to_start }
 import ../rules/trip { Trip }
@@ -45,4 +46,20 @@ pub fn draw_warnings(pen: Pen, camera: Camera, trip: Trip) {
       pen.write(ink, if nuisance is :door(_) { "Slam!" } else { "Shoo!" }, 0.0, 0.02, 0.38)
     })
   }
+}
+
+// The glove reaches up from below, and its fingers curl when it has hold of a board.
+pub fn draw_glove(pen: Pen, trip: Trip, glove: Glove) {
+  (spread, tips) = if trip.grip is none { (1.6, -0.1) } else { (1.0, 0.04) }
+  pen.placed(glove_spot(trip, glove), angle: -0.2, () => {
+    for (color, extra) in [(ink, 0.06), ("#ffffff", 0.0)] {
+      for x in [-0.12, 0.0, 0.12] {
+        pen.line(color, 0.1 + extra, [(x, 0.25), (spread * x, tips)])
+      }
+
+      pen.line(color, 0.1 + extra, [(-0.1, 0.34), (-0.29, 0.2)])
+      pen.line(color, 0.12 + extra, [(-0.1, 0.52), (0.1, 0.52)])
+      pen.disc(color, 0.0, 0.28, 0.175 + extra / 2.0)
+    }
+  })
 }

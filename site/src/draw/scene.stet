@@ -2,6 +2,7 @@
 import browser
 import ../camera { Camera, Stretch }
 import ../motion { Motion }
+import ../rules/glove { Glove }
 import ../rules/trip { Trip }
 import ./cars
 import ./cats
@@ -15,7 +16,7 @@ import ./road
 import ./skateboards
 import ./sky { daylight_on }
 
-pub fn draw(pen: Pen, camera: Camera, trip: Trip, motion: Motion) {
+pub fn draw(pen: Pen, camera: Camera, trip: Trip, motion: Motion, glove: Glove?) {
   aim(pen, camera)
   draw_scenery(pen, camera, trip)
   draw_street_life(pen, camera.stretch(trip.rig.distance), trip, motion)
@@ -35,6 +36,7 @@ pub fn draw(pen: Pen, camera: Camera, trip: Trip, motion: Motion) {
 
   guides.draw_warnings(pen, camera, trip)
   skateboards.draw(pen, trip, motion, :held)
+  if glove is some(shown) and not trip.is_over() { guides.draw_glove(pen, trip, shown) }
 }
 
 // Fits the canvas to the screen's own pixels, and sets the pen to draw in the scene's meters.

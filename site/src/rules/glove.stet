@@ -1,0 +1,45 @@
+// A glove that moves boards for someone who plays by keyboard. It takes about as long over a board
+// as a hand on a mouse does.
+import ./boards { BoardId, feed_offset, from_the_back }
+import ./point { approach }
+import ./trip { Trip }
+
+// This is in meters a second.
+const glove_speed = 8.0
+
+pub type Errand = rest | fetch | deliver
+
+pub data Glove { offset: F64 = 0.0, lane: F64 = 0.5, errand: Errand = :rest }
+
+pub fn Glove.fetch(edit self) {
+  if @errand == :rest { @errand = :fetch }
+}
+
+// A glove that's still on its way to a board gets it first.
+pub fn Glove.deliver(edit self) {
+  if @errand == :fetch { @errand = :deliver }
+}
+
+pub fn Glove.advance(edit self, seconds: F64, edit trip: Trip) {
+  if @errand == :rest { return }
+  if trip.rig.held() is none {
+    id = (trip.grip else handiest_board(trip))
+    board = trip.rig.boards[id]
+    if @move_to(board.offset, board.lane, seconds) { trip.grab(id) }
+  } else if @errand == :deliver and @move_to(feed_offset(trip.rig.boards), 0.0, seconds) {
+    trip.release(:at_the_nose)
+    @errand = :rest
+  }
+}
+
+// Returns true once the glove is there.
+fn Glove.move_to(edit self, offset: F64, lane: F64, seconds: F64) -> Bool {
+  @offset = approach(@offset, offset, glove_speed * seconds)
+  @lane = approach(@lane, lane, 0.5 * glove_speed * seconds)
+  @offset == offset and @lane == lane
+}
+
+// Chooses the foremost loose board, or else the one that will slip out next.
+fn handiest_board(trip: Trip) -> BoardId {
+  from_the_back(trip.rig.boards, :loose).last() else from_the_back(trip.rig.boards, :in_line)[0]
+}
