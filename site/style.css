@@ -2,19 +2,100 @@
 
 @palette { color: #c8402f }
 
-main { position: fixed; inset: 0; overflow: hidden; user-select: none; -webkit-user-select: none; }
-canvas { display: block; width: 100%; height: 100%; touch-action: none; }
+:root {
+  --ink: #2b2233;
+  --ivory: #fff8e7;
+  --red: #c8402f;
+  --felt: #a3212b;
+  --font-size: 1rem;
+  --radius: 0.7rem;
+  --font-heading: Georgia, serif;
+}
 
-.coach {
-  position: absolute;
-  inset: auto 1rem 1.25rem;
-  width: fit-content;
-  margin: 0 auto;
-  padding: 0.5rem 1.1rem;
-  border-radius: 1.25rem;
-  background: #2b2233d9;
-  color: #fff8e7;
-  font-weight: 600;
-  text-align: center;
-  pointer-events: none;
+main { position: fixed; inset: 0; overflow: hidden; color: var(--ink); user-select: none; -webkit-user-select: none; }
+canvas { display: block; width: 100%; height: 100%; touch-action: none; cursor: grab; }
+canvas:active { cursor: grabbing; }
+
+/* Everything that floats over the street is a piece of ivory card. */
+.gauge, .hud button, .title-card, dialog {
+  border: 2px solid var(--ink);
+  border-radius: 0.9rem;
+  background: var(--ivory);
+  color: var(--ink);
+  box-shadow: 0 4px 0 #2b223355;
+}
+
+:is(.routes, .choices) button:not(.primary) { background: #f3e5c6; }
+:is(.routes, .choices) button:not(.primary):hover { background: #ebd6a8; }
+kbd { color: var(--ink); }
+
+/* The figures and buttons that show during a trip */
+.hud { position: absolute; inset-inline: 0; display: flex; gap: 0.6rem; padding: 0.8rem; pointer-events: none; }
+.hud button { pointer-events: auto; }
+header.hud { top: 0; align-items: start; }
+footer.hud { bottom: 0; align-items: center; padding-right: 9rem; }
+.tools { display: flex; gap: 0.5rem; margin-left: auto; }
+.tools button { width: 2.75rem; height: 2.75rem; }
+
+.gauge { flex: 0 1 17rem; padding: 0.3rem 0.7rem 0.55rem; font-variant-numeric: tabular-nums; }
+.gauge p { display: flex; gap: 0.4rem; justify-content: space-between; align-items: baseline; margin: 0 0 0.15rem; font-size: 0.85rem; white-space: nowrap; }
+.gauge b { font-size: 1.35rem; }
+.gauge progress { display: block; width: 100%; height: 0.7rem; margin: 0.4rem 0 0.35rem; }
+
+.keyboard { position: relative; height: 1.3rem; overflow: hidden; border: 1px solid var(--ink); border-radius: 3px; background: var(--ink); }
+.keyboard > * { position: absolute; top: 0; height: 100%; background: white; box-shadow: inset -0.5px 0 #0008; }
+.keyboard > .black { z-index: 1; height: 60%; background: var(--ink); }
+.keyboard > .broken { background: var(--felt); }
+
+.brake { display: grid; flex: none; grid-template-columns: 1fr; gap: 0.2rem; width: 7.5rem; height: auto; padding: 0.7rem; font-weight: 700; touch-action: none; }
+.hud .brake[aria-pressed=true] { translate: 0 3px; background: #ffc233; box-shadow: none; }
+.heat { height: 0.4rem; overflow: hidden; border-radius: 0.2rem; background: #2b223322; }
+.heat span { display: block; height: 100%; background: var(--red); }
+
+.coach { margin: 0 auto; padding: 0.5rem 1.1rem; border-radius: 1.25rem; background: #2b2233d9; color: var(--ivory); font-weight: 600; text-align: center; }
+
+/* The title card */
+.title-card { position: absolute; top: 50%; right: 4vw; translate: 0 -50%; display: grid; gap: 1rem; width: min(26rem, 44vw); max-height: 96%; overflow: auto; padding: 1.6rem; }
+.title-card p { margin: 0; }
+h1 { margin: 0; font: bold 3.2rem/0.95 var(--font-heading); }
+h1 em { color: var(--red); font-weight: normal; }
+.routes { display: grid; gap: 0.5rem; }
+.route { display: grid; grid-template-columns: 1fr auto; gap: 0 0.5rem; height: auto; padding: 0.55rem 0.9rem; text-align: left; }
+.route b { font: bold 1.2rem var(--font-heading); }
+.route small { grid-row: 2; color: inherit; font-weight: normal; }
+.keys-help { display: flex; flex-wrap: wrap; gap: 0.3rem; justify-content: space-between; font-size: 0.85rem; }
+
+/* The pause menu and the final count */
+dialog::backdrop { background: #2b223340; backdrop-filter: none; }
+dialog h2 { font: bold 1.8rem/1.1 var(--font-heading); }
+.choices { display: flex; flex-wrap: wrap; gap: 0.5rem; justify-content: center; }
+.results { width: min(46rem, 94vw); max-width: none; text-align: center; }
+.results h2 { margin: 0; padding: 0; outline: none; }
+.results h2 b { color: var(--red); font-size: 2.4em; }
+.docket { font-size: 0.8rem; letter-spacing: 0.1em; text-transform: uppercase; }
+.results .verdict { margin-top: 0; font: italic 1.15rem var(--font-heading); }
+.tally { display: flex; gap: 0.5rem; justify-content: space-evenly; }
+.tally div { display: flex; flex-direction: column-reverse; justify-content: start; }
+.tally dt { margin: 0; font-size: 0.8rem; }
+.tally dd { margin: 0; font-size: 1.4rem; font-weight: 700; }
+
+@media (hover: none) {
+  .keys-help, dl.shortcuts { display: none; }
+}
+
+@media (max-width: 40rem), (max-height: 32rem) {
+  .title-card { gap: 0.6rem; padding: 0.9rem 1rem; font-size: 0.85rem; }
+  h1 { font-size: 1.7rem; }
+  .route { padding-block: 0.3rem; }
+  .route b, .gauge b { font-size: 1rem; }
+  .gauge p { font-size: 0.75rem; }
+  .coach { font-size: 0.85rem; }
+  dialog h2 { font-size: 1.3rem; }
+}
+
+/* In a tall window, the title card sits in the sky. */
+@media (orientation: portrait) {
+  .title-card { top: 1rem; right: 50%; translate: 50% 0; width: min(26rem, 92vw); }
+  footer.hud { flex-direction: column-reverse; align-items: start; padding-right: 0.8rem; }
+  .tools { flex-direction: column-reverse; }
 }

@@ -1,16 +1,18 @@
 // The page: a canvas that fills the window, with the controls and menus on top of it.
 import browser
-import ./coach
 import ./controls
 import ./draw/pen { Pen }
 import ./draw/scene
 import ./game
+import ./hud { Hud }
+import ./menus { PauseMenu, TitleCard }
+import ./results { Results }
 
 // After a longer gap between frames than this many seconds, the game doesn't try to catch up.
 const longest_frame = 0.1
 
 view Page() {
-  <main on.keydown={controls.key_down(event)} on.keyup={controls.key_up(event)}>
+  <main class="light" on.keydown={controls.key_down(event)} on.keyup={controls.key_up(event)}>
     <canvas
       role="img"
       aria-label="A piano on skateboards, on a hilly street"
@@ -20,7 +22,10 @@ view Page() {
       on.pointerup={controls.lift(event)}
       on.pointercancel={controls.cancel(event)}
     ></canvas>
-    <p class="coach" role="status">{coach.advice(game.trip)}</p>
+    if game.phase is :playing | :paused { <Hud/> }
+    if game.phase == :title { <TitleCard/> }
+    if game.phase == :paused { <PauseMenu/> }
+    if game.phase == :finished { <Results/> }
   </main>
 }
 

@@ -1,10 +1,10 @@
 import test_tabs { TestColor, css, open_tab, wait }
-import ./playing { color, start_game }
+import ./playing { advice, color, feed_by_keyboard, point, start_game }
 
 with test_tabs
 
 test "the road is drawn across the window, whatever its size" {
-  tab = open_tab("/")
+  tab = start_game()
   for (width, height) in [(1280, 720), (390, 800)] {
     tab.resize(width, height)
     wait(100ms)
@@ -18,4 +18,86 @@ test "all five boards are drawn, three behind the piano and two under it" {
   decks = [(177.0, 348.0), (222.0, 342.0), (267.0, 336.0), (335.0, 308.0), (385.0, 308.0)]
   expect decks.map(((x, y)) => color(tab, x, y))
     == ["#ff6b81", "#ffd23f", "#3fd8e0", "#ff9440", "#c79bff"]
+}
+
+test "each route starts its own street, with every key working" {
+  tab = open_tab("/")
+  for (title, meters) in [("Adagio Avenue", 120), ("Allegro Hill", 180), ("Presto Plunge", 240)] {
+    tab.click(css(".route b", text: title))
+    expect tab.texts(css(".distance span")) == ["{meters} m to go", title]
+    expect tab.texts(css(".key-count span")) == ["88 working", "0 broken"]
+    tab.click("Pause")
+    tab.click("Menu")
+  }
+}
+
+test "a link offers its street, and a damaged link is ignored" {
+  tab = open_tab("/?route=presto&number=42")
+  expect tab.texts(css(".route.primary > *")) == ["Presto Plunge", "No. 42, from your link"]
+  for query in ["route=presto&number=-1", "route=largo&number=42", "route=presto"] {
+    tab.visit("/?{query}")
+    expect tab.texts(css(".route.primary > *")) == ["Adagio Avenue", "A gentle morning roll"]
+  }
+}
+
+test "the bar goes from green to amber to red, and then a crash costs seven keys" {
+  tab = start_game()
+  feed_by_keyboard(tab)
+  var seen = List<Text>()
+  while advice(tab) != "Ouch." {
+    wait(100ms)
+    bar = color(tab, 350.0, 327.0)
+    if bar is "#6ff0a0" | "#ffc233" | "#ff5a4f" and not seen.has(bar) { seen.push(bar) }
+  }
+
+  expect seen == ["#6ff0a0", "#ffc233", "#ff5a4f"]
+  expect tab.texts(css(".key-count span")) == ["81 working", "7 broken"]
+  expect tab.count(css(".keyboard > *")) == 88 and tab.count(css(".keyboard .broken")) == 7
+
+  tab.press("escape")
+  tab.click("Start over")
+  expect tab.texts(css(".key-count span")) == ["88 working", "0 broken"]
+}
+
+test "a pause stops the piano, and ends a drag and the brake" {
+  tab = start_game()
+  feed_by_keyboard(tab)
+  wait(2s)
+  tab.key_down("space")
+  point(tab, 177.0, 348.0)
+  tab.pointer_down()
+  point(tab, 200.0, 130.0)
+  wait(200ms)
+  expect color(tab, 200.0, 130.0) == "#ff6b81"
+  expect tab.attribute("Brake", "aria-pressed") == "true"
+  tab.press("escape")
+  before = tab.texts(css(".distance b"))
+  wait(3s)
+  expect tab.texts(css(".distance b")) == before
+  tab.press("escape")
+  wait(200ms)
+  expect color(tab, 200.0, 130.0) != "#ff6b81"
+  expect tab.attribute("Brake", "aria-pressed") == "false"
+}
+
+test "leaving the tab pauses the game" {
+  tab = start_game()
+  tab.hide()
+  tab.show()
+  expect tab.is_visible("Intermission")
+  tab.click("Resume")
+  expect not tab.is_visible("Intermission")
+}
+
+test "the brake button holds the piano back until the boots are too hot" {
+  tab = start_game()
+  feed_by_keyboard(tab)
+  tab.hover("Brake")
+  tab.pointer_down()
+  wait(3.5s)
+  expect tab.texts(css(".distance b")) == ["120 m"]
+
+  // The boots give out 3.9 seconds in, and 1.5 seconds of pushing covers 1.6 meters.
+  wait(1.9s)
+  expect tab.is_visible("Too hot!") and tab.texts(css(".distance b")) == ["119 m"]
 }

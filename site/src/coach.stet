@@ -3,6 +3,10 @@ import ./rules/rig { boards_to_start }
 import ./rules/trip { Trip }
 
 pub fn advice(trip: Trip) -> Text {
+  if trip.is_over() {
+    return if trip.has_arrived() { "Delivered!" } else { "That was the last key." }
+  }
+
   rig = trip.rig
   missing = boards_to_start - rig.boards_in_line()
   match rig.pose.stance {

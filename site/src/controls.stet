@@ -7,13 +7,14 @@ import ./rules/point { Point }
 // The pointer that has hold of a board. Another finger can shoo, but can't take a second board.
 data Drag { pointer: Int, pixel: Point }
 
-pub type Action = snatch | feed | shoo | brake
+pub type Action = snatch | feed | shoo | brake | pause
 
 pub const commands: List<Command<Action>> = [
   Command { id: Action.snatch, label: "Snatch a board", keys: "left" },
   Command { id: Action.feed, label: "Feed it under the front", keys: "right" },
   Command { id: Action.shoo, label: "Shoo a cat or slam a door", keys: "up" },
   Command { id: Action.brake, label: "Brake (hold)", keys: "space" },
+  Command { id: Action.pause, label: "Pause", keys: "escape" },
 ]
 
 var drag: Drag? = none
@@ -23,8 +24,22 @@ pub var wants_brake = false
 // Where the player's hand is in the scene.
 pub live hand: Point? = @drag.map(drag => game.camera.to_scene(drag.pixel))
 
+task pause_when_away {
+  loop {
+    await Window.wait_for(["blur", "visibilitychange"])
+    game.pause()
+  }
+}
+
+// A key or a pointer that's let go while a menu is up may never be heard of again.
+task let_go_for_menus {
+  run while game.phase != :playing
+
+  let_go()
+}
+
 pub fn press(event: PointerEvent) {
-  if event.button != 0 { return }
+  if event.button != 0 or game.phase != :playing { return }
   pixel = Point(event.x, event.y)
   point = game.camera.to_scene(pixel)
   if layout.nuisance_near(game.trip, game.camera, point) is some(nuisance) {
@@ -50,7 +65,7 @@ pub fn cancel(event: PointerEvent) {
 }
 
 // Ends a gesture that has been interrupted. A board that's in hand falls where it is.
-pub fn let_go() {
+fn let_go() {
   if @hand is some(hand) { game.release(layout.road_under(game.trip, hand)) }
   @drag = none
   @wants_brake = false
@@ -59,6 +74,7 @@ pub fn let_go() {
 pub fn set_brake(is_on: Bool) { @wants_brake = is_on }
 
 pub fn key_down(event: KeyEvent) {
+  if game.phase != :playing { return }
   chosen = @listener.press(event, commands) else return
   match chosen {
     :snatch => if @drag is none { game.send_glove_back() }
@@ -67,6 +83,7 @@ pub fn key_down(event: KeyEvent) {
       game.shoo(first)
     }
     :brake => @wants_brake = true
+    :pause => game.pause()
   }
 }
 

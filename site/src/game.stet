@@ -1,22 +1,35 @@
 // The state of the game that's being played.
+import ./address { Address }
 import ./camera { Camera }
 import ./layout
 import ./motion { Motion }
 import ./rules/boards { BoardId }
-import ./rules/glove { Glove }
+import ./rules/glove { Glove, trip_in_progress }
 import ./rules/point { Point }
+import ./rules/street { Route }
 import ./rules/trip { Drop, Nuisance, Trip }
 
-pub var trip = Trip(:adagio, 5)
+pub type Phase = title | playing | paused | finished
+
+pub var phase = Phase.title
+pub var trip = trip_in_progress()
 pub var motion = Motion(@trip)
 
-// The glove appears when the keyboard is used, and goes when the pointer takes over.
-pub var glove: Glove? = none
+// The glove appears when the keyboard is used, and goes when the pointer takes over. Behind the
+// title card, it plays by itself.
+pub var glove: Glove? = Glove {}
+
+// The street that the page's link names, until it has been played.
+pub var invitation = address.from_link()
 
 var window_size = Window.size()
 
 pub live camera =
   Camera(F64(@window_size.0), F64(@window_size.1), @trip.street.point_at(@trip.rig.distance))
+
+// The trip changes in every frame, but a view that reads only this is left alone until a key
+// breaks.
+pub live piano_keys = @trip.keys
 
 task follow_window {
   loop {
@@ -25,12 +38,60 @@ task follow_window {
   }
 }
 
+// The count waits a moment, so that the player sees how the trip ended.
+task finish {
+  run while @phase == :playing and @trip.is_over()
+
+  await sleep(1.5s)
+  @phase = :finished
+}
+
+pub fn start(route: Route) {
+  if @invitation is some(sent) and sent.route == route {
+    play(sent)
+    @invitation = none
+  } else {
+    play(address.anywhere_on(route))
+  }
+}
+
+pub fn current_address() -> Address {
+  Address { route: @trip.street.route, seed: @trip.street.seed }
+}
+
+pub fn retry() { play(current_address()) }
+
+pub fn play(street: Address) { begin(:playing, Trip(street.route, street.seed), none) }
+
+pub fn show_title() { begin(:title, trip_in_progress(), Glove {}) }
+
+fn begin(first_phase: Phase, take new_trip: Trip, new_glove: Glove?) {
+  @phase = first_phase
+  @trip = new_trip
+  @glove = new_glove
+  @motion = Motion(@trip)
+}
+
+pub fn pause() {
+  if @phase == :playing and not @trip.is_over() { @phase = :paused }
+}
+
+pub fn resume() { @phase = :playing }
+
 pub fn advance(seconds: F64, pointer: Point?, wants_brake: Bool) {
+  if @phase == :paused or (@phase == :title and prefers_stillness()) { return }
+  if @phase == :title and @trip.is_over() { show_title() }
   @trip.advance(seconds, wants_brake)
-  if edit @glove is some(glove) { glove.advance(seconds, edit @trip) }
+  if edit @glove is some(glove) {
+    if @phase == :title { glove.take_charge(edit @trip) }
+    glove.advance(seconds, edit @trip)
+  }
+
   hand = if @glove is some(glove) { some(layout.glove_spot(@trip, glove)) } else { pointer }
   @motion.advance(seconds, @trip, hand)
 }
+
+fn prefers_stillness() -> Bool { Window.matches_media("(prefers-reduced-motion: reduce)") }
 
 pub fn grab(id: BoardId) {
   if @glove.take() is some(glove) { @trip.release(:on_the_road(glove.offset, glove.lane)) }

@@ -22,9 +22,11 @@ pub data Motion {
 }
 
 pub fn Motion.new(trip: Trip) -> Motion {
-  Motion {
-    boards: List.filled_by(board_count, id => board_spot(trip, id) - beside_piano(trip, 0.0)),
-  }
+  var motion = Motion { boards: List.filled(board_count, Point {}) }
+
+  // A second is long enough for everything to glide into place.
+  motion.advance(1.0, trip, none)
+  motion
 }
 
 pub fn Motion.advance(edit self, seconds: F64, trip: Trip, hand: Point?) {

@@ -2,12 +2,14 @@
 import test_tabs { BrowserTab, css, open_blank_tab, wait }
 
 // In a window of 1000 by 500, a meter is 50 pixels, and the piano stands at (380, 320).
-pub fn start_game(address: Str = "/") -> BrowserTab {
+// This street has a car at 20 meters, a cat at 39 and a drain at 58.
+pub fn start_game() -> BrowserTab {
   tab = open_blank_tab()
   tab.resize(1000, 500)
   tab.add_touch_screen()
   tab.set_frame_rate(10)
-  tab.visit(address)
+  tab.visit("/?route=adagio&number=5")
+  tab.click(css(".route.primary"))
   wait(200ms)
   tab
 }
@@ -45,4 +47,15 @@ pub fn tap(tab: BrowserTab, x: F64, y: F64) { drag(tab, (x, y), (x, y)) }
 pub fn feed_by_keyboard(tab: BrowserTab) {
   tab.press("left")
   tab.press("right")
+}
+
+// Plays by keyboard until the count appears, feeding a board every `pace`.
+pub fn finish_trip(tab: BrowserTab, pace: Duration) {
+  for _ in 0..300 {
+    if tab.count(css(".results")) == 1 { return }
+    feed_by_keyboard(tab)
+    wait(pace)
+  }
+
+  panic("the trip never ended")
 }

@@ -44,7 +44,13 @@ pub type Drop = at_the_nose | on_the_road(offset: F64, lane: F64)
 // A drain's grate sticks up until a board has knocked it flat.
 pub data Drain { at: F64, is_raised: Bool = true }
 
-pub data Tally { seconds: F64 = 0.0, feeds: Int = 0, saves: Int = 0, crashes: Int = 0 }
+pub data Tally {
+  seconds: F64 = 0.0,
+  feeds: Int = 0,
+  saves: Int = 0,
+  crashes: Int = 0,
+  doors_hit: Int = 0,
+}
 
 pub type Trip {
   pub readonly street: Street,
@@ -213,6 +219,7 @@ fn Trip.pass_cars(edit self, seconds: F64) {
   for i in 0..@cars.size {
     if not @cars[i].advance(seconds, @rig.distance + nose) { continue }
     @rig.jolt(door_jolt)
+    @tally.doors_hit += 1
     @events.push(:hit_door(@cars[i].at))
     @break_keys(keys_lost_to_a_door, :front)
   }

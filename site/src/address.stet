@@ -1,0 +1,17 @@
+// Names one generated street, so that a link can lead to it.
+import router
+import ./rules/street { Route }
+
+const highest_seed = 9999
+
+pub data Address { route: Route, seed: Int }
+
+pub fn anywhere_on(route: Route) -> Address {
+  Address { route, seed: 1 + Random.below(highest_seed) }
+}
+
+pub fn from_link() -> Address? {
+  route = try Route.from_name(try router.query("route"))
+  seed = try (try router.query("number")).to_int()
+  if 1 <= seed <= highest_seed { Address { route, seed } } else { none }
+}

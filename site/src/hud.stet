@@ -1,0 +1,69 @@
+// The figures and buttons that are on screen during a trip.
+import icons { Icon }
+import ./coach
+import ./controls
+import ./game
+import ./rules/keys { Key, Keys, is_black, key_count, left_edge, white_count, width_of }
+
+pub view Hud() {
+  live route = game.trip.street.route
+  live meters_left = game.trip.meters_left()
+
+  <header class="hud">
+    <div class="gauge">
+      <p class="key-count">
+        <span><b>"{game.piano_keys.working()}"</b>" working"</span>
+        <span>"{game.piano_keys.broken()} broken"</span>
+      </p>
+      <div class="keyboard" aria-hidden="true">
+        for key in 0..key_count {
+          <span
+            class.black={is_black(key)}
+            class.broken={not game.piano_keys.works(key)}
+            style.left="{percent_of_keyboard(left_edge(key))}%"
+            style.width="{percent_of_keyboard(width_of(key))}%"
+          ></span>
+        }
+      </div>
+    </div>
+    <div class="gauge">
+      <p class="distance">
+        <span><b>"{@meters_left} m"</b>" to go"</span>
+        <span class="wide-only">{@route.title}</span>
+      </p>
+      <progress
+        aria-label="Distance covered"
+        max={@route.length}
+        value={@route.length - F64(@meters_left)}
+      ></progress>
+    </div>
+    <div class="tools">
+      <button class="icon" aria-label="Pause" on.click={game.pause()}>
+        <Icon name={icons.pause}/>
+      </button>
+    </div>
+  </header>
+  <footer class="hud">
+    <BrakeButton/>
+    <p class="coach" role="status">{coach.advice(game.trip)}</p>
+  </footer>
+}
+
+pub fn percent_of_keyboard(white_keys: F64) -> F64 { 100.0 * white_keys / F64(white_count) }
+
+view BrakeButton() {
+  live brake = game.trip.brake
+
+  // With a handler for moves, the button hears the pointer lift even if it has slid off.
+  <button
+    class="brake"
+    aria-pressed={@brake.is_on}
+    on.pointerdown={if event.button == 0 { controls.set_brake(true) }}
+    on.pointermove={}
+    on.pointerup={controls.set_brake(false)}
+    on.pointercancel={controls.set_brake(false)}
+  >
+    if @brake.is_overheated { "Too hot!" } else { "Brake" }
+    <span class="heat"><span style.width="{100.0 * @brake.heat}%"></span></span>
+  </button>
+}

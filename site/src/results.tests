@@ -1,0 +1,18 @@
+import test_tabs { css }
+import ./playing { finish_trip, start_game }
+
+with test_tabs
+
+test "a player who never drops the piano, but ignores both car doors, arrives with 78 keys" {
+  set_time_limit(5m)
+  tab = start_game()
+  finish_trip(tab, 500ms)
+  expect tab.texts(css(".docket")) == ["Adagio Avenue, No. 5"]
+  expect tab.texts(css(".results h2")) == ["78 of 88 keys survived"]
+  expect tab.is_visible("Hardly anyone plays those notes anyway.")
+  expect tab.texts(css(".tally dt, .tally dd")).join(" ")
+    == "Broken keys 10 Crashes 0 Doors hit 2 Close calls 0 Boards fed 37 Seconds 60"
+
+  tab.click("Same street")
+  expect tab.texts(css(".gauge b")) == ["88", "120 m"]
+}
