@@ -40,7 +40,7 @@ footer.hud { bottom: 0; align-items: center; padding-right: 9rem; }
 .gauge { flex: 0 1 17rem; padding: 0.3rem 0.7rem 0.55rem; font-variant-numeric: tabular-nums; }
 .gauge p { display: flex; gap: 0.4rem; justify-content: space-between; align-items: baseline; margin: 0 0 0.15rem; font-size: 0.85rem; white-space: nowrap; }
 .gauge b { font-size: 1.35rem; }
-.gauge progress { display: block; width: 100%; height: 0.7rem; margin: 0.4rem 0 0.35rem; }
+.gauge progress { display: block; width: 100%; margin: 0.6rem 0 0.475rem; }
 
 .keyboard { position: relative; height: 1.3rem; overflow: hidden; border: 1px solid var(--ink); border-radius: 3px; background: var(--ink); }
 .keyboard > * { position: absolute; top: 0; height: 100%; background: white; box-shadow: inset -0.5px 0 #0008; }

@@ -40,6 +40,13 @@ fn animate(canvas: HTMLCanvasElement) {
       controls.wants_brake,
     )
     last_frame = now
-    scene.draw(Pen { context }, game.camera, game.trip, game.motion, game.glove)
+    scene.draw(
+      Pen { context },
+      game.shaken_camera(),
+      game.trip,
+      game.motion,
+      game.effects,
+      game.glove,
+    )
   }
 }

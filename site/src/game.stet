@@ -1,6 +1,7 @@
 // The state of the game that's being played.
 import ./address { Address }
 import ./camera { Camera }
+import ./effects { Effects }
 import ./layout
 import ./motion { Motion }
 import ./rules/boards { BoardId }
@@ -14,6 +15,7 @@ pub type Phase = title | playing | paused | finished
 pub var phase = Phase.title
 pub var trip = trip_in_progress()
 pub var motion = Motion(@trip)
+pub var effects = Effects()
 
 // The glove appears when the keyboard is used, and goes when the pointer takes over. Behind the
 // title card, it plays by itself.
@@ -70,6 +72,7 @@ fn begin(first_phase: Phase, take new_trip: Trip, new_glove: Glove?) {
   @trip = new_trip
   @glove = new_glove
   @motion = Motion(@trip)
+  @effects = Effects()
 }
 
 pub fn pause() {
@@ -89,6 +92,14 @@ pub fn advance(seconds: F64, pointer: Point?, wants_brake: Bool) {
 
   hand = if @glove is some(glove) { some(layout.glove_spot(@trip, glove)) } else { pointer }
   @motion.advance(seconds, @trip, hand)
+  @effects.advance(seconds, @trip)
+  for event in @trip.take_events() { @effects.show(event, @trip) }
+}
+
+// Only the picture shakes. The pointer is still read through the steady camera.
+pub fn shaken_camera() -> Camera {
+  if prefers_stillness() { return @camera }
+  Camera { ..@camera, focus: @camera.focus + Point(@effects.shake, 0.0).turned(55.0 * @motion.clock) }
 }
 
 fn prefers_stillness() -> Bool { Window.matches_media("(prefers-reduced-motion: reduce)") }

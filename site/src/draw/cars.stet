@@ -8,14 +8,14 @@ const paints = ["#e2574c", "#3f86d4", "#f2b93b", "#54b98b"]
 const glass = "#cfe9f5"
 const parking_lane = -0.62
 
-pub fn paint_of(car: Car) -> Str { pick(paints, car.at.to_int_clamped(), 0) }
+pub fn paint_at(place: F64) -> Str { pick(paints, place.to_int_clamped(), 0) }
 
 // A car is drawn about its door's hinge, which is a little past the edge of the open door.
 pub fn draw(pen: Pen, street: Street, car: Car) {
   pen.placed(spot(street, car.at + 0.6, parking_lane), angle: street.slope_at(car.at), () => {
-    draw_body(pen, paint_of(car))
+    draw_body(pen, paint_at(car.at))
     draw_driver(pen)
-    if car.door != :torn_off { draw_door(pen, paint_of(car), car.swing) }
+    if car.door != :torn_off { draw_door(pen, paint_at(car.at), car.swing) }
   })
 }
 

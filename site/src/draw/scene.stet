@@ -1,11 +1,13 @@
 // Draws a whole frame, from back to front.
 import browser
 import ../camera { Camera, Stretch }
+import ../effects { Effects }
 import ../motion { Motion }
 import ../rules/glove { Glove }
 import ../rules/trip { Trip }
 import ./cars
 import ./cats
+import ./debris
 import ./guides
 import ./houses
 import ./landmarks
@@ -16,7 +18,7 @@ import ./road
 import ./skateboards
 import ./sky { daylight_on }
 
-pub fn draw(pen: Pen, camera: Camera, trip: Trip, motion: Motion, glove: Glove?) {
+pub fn draw(pen: Pen, camera: Camera, trip: Trip, motion: Motion, effects: Effects, glove: Glove?) {
   aim(pen, camera)
   draw_scenery(pen, camera, trip)
   draw_street_life(pen, camera.stretch(trip.rig.distance), trip, motion)
@@ -34,6 +36,7 @@ pub fn draw(pen: Pen, camera: Camera, trip: Trip, motion: Motion, glove: Glove?)
     if cat.mood == :riding { cats.draw(pen, trip, cat, motion.hoist, motion.clock) }
   }
 
+  debris.draw(pen, effects.particles)
   guides.draw_warnings(pen, camera, trip)
   skateboards.draw(pen, trip, motion, :held)
   if glove is some(shown) and not trip.is_over() { guides.draw_glove(pen, trip, shown) }
