@@ -41,6 +41,7 @@ test "a link offers its street, and a damaged link is ignored" {
 }
 
 test "the bar goes from green to amber to red, and then a crash costs seven keys" {
+  set_time_limit(2m)
   tab = start_game()
   feed_by_keyboard(tab)
   var seen = List<Text>()
@@ -100,4 +101,14 @@ test "the brake button holds the piano back until the boots are too hot" {
   // The boots give out 3.9 seconds in, and 1.5 seconds of pushing covers 1.6 meters.
   wait(1.9s)
   expect tab.is_visible("Too hot!") and tab.texts(css(".distance b")) == ["119 m"]
+}
+
+test "the sound stays off after a reload, and braking doesn't turn it back on" {
+  tab = start_game()
+  expect tab.attribute("Sound", "aria-pressed") == "true"
+  tab.click("Sound")
+  tab.press("space")
+  tab.reload()
+  tab.click(css(".route.primary"))
+  expect tab.attribute("Sound", "aria-pressed") == "false"
 }

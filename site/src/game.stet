@@ -6,9 +6,11 @@ import ./layout
 import ./motion { Motion }
 import ./rules/boards { BoardId }
 import ./rules/glove { Glove, trip_in_progress }
+import ./rules/music
 import ./rules/point { Point }
 import ./rules/street { Route }
-import ./rules/trip { Drop, Nuisance, Trip }
+import ./rules/trip { Drop, Event, Nuisance, Trip }
+import ./sound
 
 pub type Phase = title | playing | paused | finished
 
@@ -49,6 +51,7 @@ task finish {
 }
 
 pub fn start(route: Route) {
+  sound.wake()
   if @invitation is some(sent) and sent.route == route {
     play(sent)
     @invitation = none
@@ -84,6 +87,7 @@ pub fn resume() { @phase = :playing }
 pub fn advance(seconds: F64, pointer: Point?, wants_brake: Bool) {
   if @phase == :paused or (@phase == :title and prefers_stillness()) { return }
   if @phase == :title and @trip.is_over() { show_title() }
+  next_beat = music.beat_at(@trip.rig.distance)
   @trip.advance(seconds, wants_brake)
   if edit @glove is some(glove) {
     if @phase == :title { glove.take_charge(edit @trip) }
@@ -93,7 +97,16 @@ pub fn advance(seconds: F64, pointer: Point?, wants_brake: Bool) {
   hand = if @glove is some(glove) { some(layout.glove_spot(@trip, glove)) } else { pointer }
   @motion.advance(seconds, @trip, hand)
   @effects.advance(seconds, @trip)
-  for event in @trip.take_events() { @effects.show(event, @trip) }
+  events = @trip.take_events()
+  for event in events { @effects.show(event, @trip) }
+  if @phase == :playing { make_sounds(events, next_beat) }
+}
+
+fn make_sounds(events: [Event], next_beat: Int) {
+  for event in events { sound.play(event) }
+  for beat in next_beat..music.beat_at(@trip.rig.distance) {
+    for key in music.keys_on(beat) { sound.strike(key, @trip.keys) }
+  }
 }
 
 // Only the picture shakes. The pointer is still read through the steady camera.

@@ -4,6 +4,7 @@ import ./coach
 import ./controls
 import ./game
 import ./rules/keys { Key, Keys, is_black, key_count, left_edge, white_count, width_of }
+import ./saved
 
 pub view Hud() {
   live route = game.trip.street.route
@@ -38,6 +39,9 @@ pub view Hud() {
       ></progress>
     </div>
     <div class="tools">
+      <button class="icon" aria-label="Sound" aria-pressed={not saved.is_muted} on.click={saved.toggle_sound()}>
+        <Icon name={if saved.is_muted { icons.volume_x } else { icons.volume_2 }}/>
+      </button>
       <button class="icon" aria-label="Pause" on.click={game.pause()}>
         <Icon name={icons.pause}/>
       </button>

@@ -28,9 +28,7 @@ pub type Event =
   | crashed(End)
   | key_broke(Key)
   | snagged(at: F64)
-  | meowed
   | cat_jumped
-  | door_opened
   | hit_door(at: F64)
   | shooed(Nuisance)
   | arrived
