@@ -46,6 +46,7 @@ footer.hud { bottom: 0; align-items: center; padding-right: 9rem; }
 .keyboard > * { position: absolute; top: 0; height: 100%; background: white; box-shadow: inset -0.5px 0 #0008; }
 .keyboard > .black { z-index: 1; height: 60%; background: var(--ink); }
 .keyboard > .broken { background: var(--felt); }
+.keyboard > .pressed { background: #ffc233; }
 
 .brake { display: grid; flex: none; grid-template-columns: 1fr; gap: 0.2rem; width: 7.5rem; height: auto; padding: 0.7rem; font-weight: 700; touch-action: none; }
 .hud .brake[aria-pressed=true] { translate: 0 3px; background: #ffc233; box-shadow: none; }
@@ -74,6 +75,8 @@ dialog h2 { font: bold 1.8rem/1.1 var(--font-heading); }
 .results h2 b { color: var(--red); font-size: 2.4em; }
 .docket { font-size: 0.8rem; letter-spacing: 0.1em; text-transform: uppercase; }
 .results .verdict { margin-top: 0; font: italic 1.15rem var(--font-heading); }
+.results .keyboard { height: min(5.5rem, 15vh, 15vw); margin-top: 0.8rem; border-top: 0.4rem solid #5d2c22; cursor: pointer; }
+.results .recital { margin: 0.3rem 0 0; font-size: 0.9rem; }
 .tally { display: flex; gap: 0.5rem; justify-content: space-evenly; }
 .tally div { display: flex; flex-direction: column-reverse; justify-content: start; }
 .tally dt { margin: 0; font-size: 0.8rem; }

@@ -3,7 +3,7 @@ import icons { Icon }
 import ./coach
 import ./controls
 import ./game
-import ./rules/keys { Key, Keys, is_black, key_count, left_edge, white_count, width_of }
+import ./keyboard { Keyboard }
 import ./saved
 
 pub view Hud() {
@@ -16,16 +16,7 @@ pub view Hud() {
         <span><b>"{game.piano_keys.working()}"</b>" working"</span>
         <span>"{game.piano_keys.broken()} broken"</span>
       </p>
-      <div class="keyboard" aria-hidden="true">
-        for key in 0..key_count {
-          <span
-            class.black={is_black(key)}
-            class.broken={not game.piano_keys.works(key)}
-            style.left="{percent_of_keyboard(left_edge(key))}%"
-            style.width="{percent_of_keyboard(width_of(key))}%"
-          ></span>
-        }
-      </div>
+      <Keyboard keys={game.piano_keys}/>
     </div>
     <div class="gauge">
       <p class="distance">
@@ -52,8 +43,6 @@ pub view Hud() {
     <p class="coach" role="status">{coach.advice(game.trip)}</p>
   </footer>
 }
-
-pub fn percent_of_keyboard(white_keys: F64) -> F64 { 100.0 * white_keys / F64(white_count) }
 
 view BrakeButton() {
   live brake = game.trip.brake

@@ -2,7 +2,10 @@
 import widgets/dialog
 import ./address
 import ./game
-import ./rules/keys { key_count }
+import ./keyboard { Keyboard }
+import ./rules/keys { Key, key_count }
+import ./rules/music
+import ./sound
 
 table verdict(working: Int) -> Str {
   88      => "Not a scratch. Nobody need ever know."
@@ -14,28 +17,81 @@ table verdict(working: Int) -> Str {
 }
 
 pub view Results() {
-  live working = game.piano_keys.working()
-  live tally = game.trip.tally
+  live street = game.current_address()
 
   <dialog.AlertDialog class="results" aria-label="The count" on.close={game.show_title()}>
-    <p class="docket">"{game.trip.street.route.title}, No. {game.trip.street.seed}"</p>
-    // The heading takes the focus, so that a Space that was meant for the brake presses nothing.
-    <h2 tabindex="-1" autofocus><b>"{@working}"</b>" of {key_count} keys survived"</h2>
-    <p class="verdict">{verdict(@working)}</p>
-    <dl class="tally">
-      <div><dt>"Broken keys"</dt><dd>"{game.piano_keys.broken()}"</dd></div>
-      <div><dt>"Crashes"</dt><dd>"{@tally.crashes}"</dd></div>
-      <div><dt>"Doors hit"</dt><dd>"{@tally.doors_hit}"</dd></div>
-      <div><dt>"Close calls"</dt><dd>"{@tally.saves}"</dd></div>
-      <div><dt>"Boards fed"</dt><dd>"{@tally.feeds}"</dd></div>
-      <div><dt>"Seconds"</dt><dd>"{@tally.seconds.to_fixed(0)}"</dd></div>
-    </dl>
+    <p class="docket">"{@street.route.title}, No. {@street.seed}"</p>
+    <Count/>
+    <Tally/>
     <div class="choices">
-      <button class="primary" on.click={game.play(address.anywhere_on(game.trip.street.route))}>
+      <button class="primary" on.click={game.play(address.anywhere_on(@street.route))}>
         "New street"
       </button>
       <button on.click={game.retry()}>"Same street"</button>
       <button on.click={game.show_title()}>"Menu"</button>
     </div>
   </dialog.AlertDialog>
+}
+
+// Tries each key from bottom to top, and then leaves the keyboard to the player.
+view Count() {
+  var counted = 0
+  var pressed: Key? = none
+  var is_counting = true
+  live working = game.piano_keys.working()
+
+  fn strike(key: Key) {
+    @pressed = key
+    sound.strike(key, game.piano_keys)
+  }
+
+  task count_keys {
+    for key in 0..key_count {
+      strike(key)
+      if game.piano_keys.works(key) { @counted += 1 }
+      await sleep(25ms)
+    }
+
+    @pressed = none
+    @is_counting = false
+  }
+
+  action give_recital() {
+    restart if running
+
+    for note in music.recital {
+      if note is some(key) { strike(key) }
+      await sleep(190ms)
+    }
+
+    @pressed = none
+  }
+
+  // The heading takes the focus, so that a Space that was meant for the brake presses nothing.
+  <h2 tabindex="-1" autofocus aria-label="{@working} of {key_count} keys survived">
+    <b>"{@counted}"</b>" of {key_count} keys survived"
+  </h2>
+  <p class="verdict">
+    if @is_counting { "Counting…" } else { {verdict(@working)} }
+  </p>
+  <Keyboard keys={game.piano_keys} pressed={@pressed} on.strike={strike(value)}/>
+  <p class="recital">
+    "Try the keys, or "
+    <button class="link" disabled={@is_counting} on.click={give_recital()}>
+      "hear the recital"
+    </button>
+  </p>
+}
+
+view Tally() {
+  live tally = game.trip.tally
+
+  <dl class="tally">
+    <div><dt>"Broken keys"</dt><dd>"{game.piano_keys.broken()}"</dd></div>
+    <div><dt>"Crashes"</dt><dd>"{@tally.crashes}"</dd></div>
+    <div><dt>"Doors hit"</dt><dd>"{@tally.doors_hit}"</dd></div>
+    <div><dt>"Close calls"</dt><dd>"{@tally.saves}"</dd></div>
+    <div><dt>"Boards fed"</dt><dd>"{@tally.feeds}"</dd></div>
+    <div><dt>"Seconds"</dt><dd>"{@tally.seconds.to_fixed(0)}"</dd></div>
+  </dl>
 }

@@ -1,4 +1,4 @@
-import test_tabs { css }
+import test_tabs { css, wait }
 import ./playing { finish_trip, start_game }
 
 with test_tabs
@@ -7,11 +7,20 @@ test "a player who never drops the piano, but ignores both car doors, arrives wi
   set_time_limit(5m)
   tab = start_game()
   finish_trip(tab, 500ms)
+  tab.press("space")
+  expect tab.is_visible("Counting…")
+  wait(3s)
   expect tab.texts(css(".docket")) == ["Adagio Avenue, No. 5"]
   expect tab.texts(css(".results h2")) == ["78 of 88 keys survived"]
   expect tab.is_visible("Hardly anyone plays those notes anyway.")
   expect tab.texts(css(".tally dt, .tally dd")).join(" ")
     == "Broken keys 10 Crashes 0 Doors hit 2 Close calls 0 Boards fed 37 Seconds 60"
+
+  expect tab.count(css(".keyboard .broken")) == 10
+
+  // The recital opens on D6, which is the 66th key.
+  tab.click("hear the recital")
+  expect tab.count(css(".keyboard > .pressed:nth-child(66)")) == 1
 
   tab.click("Same street")
   expect tab.texts(css(".gauge b")) == ["88", "120 m"]
