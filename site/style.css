@@ -27,6 +27,7 @@ canvas:active { cursor: grabbing; }
 
 :is(.routes, .choices) button:not(.primary) { background: #f3e5c6; }
 :is(.routes, .choices) button:not(.primary):hover { background: #ebd6a8; }
+.toasts { user-select: text; -webkit-user-select: text; }
 kbd { color: var(--ink); }
 
 /* The figures and buttons that show during a trip */
@@ -64,6 +65,7 @@ h1 em { color: var(--red); font-weight: normal; }
 .route { display: grid; grid-template-columns: 1fr auto; gap: 0 0.5rem; height: auto; padding: 0.55rem 0.9rem; text-align: left; }
 .route b { font: bold 1.2rem var(--font-heading); }
 .route small { grid-row: 2; color: inherit; font-weight: normal; }
+.best { grid-area: 1 / 2 / 3; font-size: 0.85rem; font-weight: 700; }
 .keys-help { display: flex; flex-wrap: wrap; gap: 0.3rem; justify-content: space-between; font-size: 0.85rem; }
 
 /* The pause menu and the final count */

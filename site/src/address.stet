@@ -1,4 +1,5 @@
 // Names one generated street, so that a link can lead to it.
+import browser
 import router
 import ./rules/street { Route }
 
@@ -14,4 +15,8 @@ pub fn from_link() -> Address? {
   route = try Route.from_name(try router.query("route"))
   seed = try (try router.query("number")).to_int()
   if 1 <= seed <= highest_seed { Address { route, seed } } else { none }
+}
+
+pub fn Address.link(self) -> Text {
+  "{window.location.origin}{window.location.pathname}?route={@route.name}&number={@seed}"
 }

@@ -1,5 +1,6 @@
 // The page: a canvas that fills the window, with the controls and menus on top of it.
 import browser
+import widgets/toasts
 import ./controls
 import ./draw/pen { Pen }
 import ./draw/scene
@@ -26,6 +27,7 @@ view Page() {
     if game.phase == :title { <TitleCard/> }
     if game.phase == :paused { <PauseMenu/> }
     if game.phase == :finished { <Results/> }
+    <toasts.ToastList/>
   </main>
 }
 

@@ -10,6 +10,7 @@ import ./rules/music
 import ./rules/point { Point }
 import ./rules/street { Route }
 import ./rules/trip { Drop, Event, Nuisance, Trip }
+import ./saved
 import ./sound
 
 pub type Phase = title | playing | paused | finished
@@ -46,6 +47,7 @@ task follow_window {
 task finish {
   run while @phase == :playing and @trip.is_over()
 
+  saved.record(@trip.street.route, @trip.keys.working())
   await sleep(1.5s)
   @phase = :finished
 }
@@ -112,7 +114,10 @@ fn make_sounds(events: [Event], next_beat: Int) {
 // Only the picture shakes. The pointer is still read through the steady camera.
 pub fn shaken_camera() -> Camera {
   if prefers_stillness() { return @camera }
-  Camera { ..@camera, focus: @camera.focus + Point(@effects.shake, 0.0).turned(55.0 * @motion.clock) }
+  Camera {
+    ..@camera,
+    focus: @camera.focus + Point(@effects.shake, 0.0).turned(55.0 * @motion.clock),
+  }
 }
 
 fn prefers_stillness() -> Bool { Window.matches_media("(prefers-reduced-motion: reduce)") }

@@ -30,7 +30,12 @@ pub view Hud() {
       ></progress>
     </div>
     <div class="tools">
-      <button class="icon" aria-label="Sound" aria-pressed={not saved.is_muted} on.click={saved.toggle_sound()}>
+      <button
+        class="icon"
+        aria-label="Sound"
+        aria-pressed={not saved.is_muted}
+        on.click={saved.toggle_sound()}
+      >
         <Icon name={if saved.is_muted { icons.volume_x } else { icons.volume_2 }}/>
       </button>
       <button class="icon" aria-label="Pause" on.click={game.pause()}>

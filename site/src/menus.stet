@@ -4,6 +4,7 @@ import widgets/shortcuts { KeyCaps }
 import ./controls
 import ./game
 import ./rules/street { Route }
+import ./saved
 
 table blurb(route: Route) -> Str {
   :adagio  => "A gentle morning roll"
@@ -50,6 +51,7 @@ view RouteButton(route: Route) {
         {blurb(route)}
       }
     </small>
+    if saved.best_on(route) is some(best) { <span class="best">"Best: {best}"</span> }
   </button>
 }
 

@@ -1,5 +1,6 @@
 // The count of surviving keys that ends a trip.
 import widgets/dialog
+import widgets/toasts
 import ./address
 import ./game
 import ./keyboard { Keyboard }
@@ -28,9 +29,19 @@ pub view Results() {
         "New street"
       </button>
       <button on.click={game.retry()}>"Same street"</button>
+      <button on.click={await copy_link()}>"Copy link"</button>
       <button on.click={game.show_title()}>"Menu"</button>
     </div>
   </dialog.AlertDialog>
+}
+
+fn copy_link() {
+  link = game.current_address().link()
+  if await Clipboard.write(link) {
+    toasts.show("Copied. Whoever opens it gets this very street.", kind: :success)
+  } else {
+    toasts.show("This browser wouldn't copy it. The link is {link}", kind: :error, duration: 20s)
+  }
 }
 
 // Tries each key from bottom to top, and then leaves the keyboard to the player.

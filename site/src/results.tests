@@ -6,6 +6,7 @@ with test_tabs
 test "a player who never drops the piano, but ignores both car doors, arrives with 78 keys" {
   set_time_limit(5m)
   tab = start_game()
+  tab.store(:local, "piano-on-skateboards", `{"best":{"adagio":60,"presto":85}}`)
   finish_trip(tab, 500ms)
   tab.press("space")
   expect tab.is_visible("Counting…")
@@ -22,6 +23,12 @@ test "a player who never drops the piano, but ignores both car doors, arrives wi
   tab.click("hear the recital")
   expect tab.count(css(".keyboard > .pressed:nth-child(66)")) == 1
 
+  tab.click("Copy link")
+  expect tab.copied() is some(link) and link.ends_with("/?route=adagio&number=5")
+
   tab.click("Same street")
   expect tab.texts(css(".gauge b")) == ["88", "120 m"]
+  tab.click("Pause")
+  tab.click("Menu")
+  expect tab.texts(css(".best")) == ["Best: 78", "Best: 85"]
 }

@@ -24,6 +24,7 @@ fn draw_one(pen: Pen, particle: Particle) {
     :spark => pen.box("#ffd23f", -0.1, -0.02, 0.2, 0.04)
     :smoke => pen.disc("#f3ece4a0", 0.0, 0.0, 0.08 + 0.35 * particle.age)
     :confetti(number) => pen.box(pick(confetti_colors, number, 0), -0.09, -0.05, 0.18, 0.1)
-    :caption(words) => pen.write(ivory, words, 0.0, 0.0, min(0.3 + 3.0 * particle.age, 0.55), halo: ink)
+    :caption(words) =>
+      pen.write(ivory, words, 0.0, 0.0, min(0.3 + 3.0 * particle.age, 0.55), halo: ink)
   }
 }
