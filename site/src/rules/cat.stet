@@ -1,5 +1,6 @@
 // A cat strolls out of a front door and sits in the piano's way. It's never run over: it jumps
 // aboard instead, and throws off the balance by pacing about.
+import ./boards { nose }
 import ./point { approach }
 import ./street { doorstep }
 
@@ -64,8 +65,9 @@ fn Cat.get_in_the_way(edit self, seconds: F64) {
 
 fn Cat.pace(edit self, seconds: F64, piano: Oncoming) {
   @lane = approach(@lane, 0.0, 4.0 * seconds)
-  @height = approach(@height, lid_height, 8.0 * seconds)
   offset = @at - piano.middle
+  shortfall = max(offset - nose, 0.0)
+  @height = approach(@height, lid_height - 0.5 * shortfall, 8.0 * seconds)
   if offset.abs() > pacing_range { @facing = -offset.sign() }
   is_leaping = offset.abs() > pacing_range + 0.1
   @at += (piano.speed + @facing * (if is_leaping { 4.0 } else { 0.6 })) * seconds

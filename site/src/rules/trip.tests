@@ -133,3 +133,15 @@ test "a second cat chases the first off the lid" {
   trip.tend_until(it => it.cats[1].mood == :riding)
   expect trip.nuisances() == [:cat(1)]
 }
+
+test "a cat that jumps from the end of a long queue weighs nothing until it lands" {
+  var trip = Trip { ..under_way(), cats: [Cat(4.5)] }
+  trip.feed_one()
+  trip.feed_one()
+  for _ in 0..100 {
+    trip.advance(0.01, false)
+    if trip.cats[0].at > trip.rig.distance + 1.5 { expect trip.center_of_mass() == 0.0 }
+  }
+
+  expect trip.center_of_mass() > 0.0
+}
