@@ -41,7 +41,7 @@ footer.hud { bottom: 0; align-items: center; padding-right: 9rem; }
 .gauge { flex: 0 1 17rem; padding: 0.3rem 0.7rem 0.55rem; font-variant-numeric: tabular-nums; }
 .gauge p { display: flex; gap: 0.4rem; justify-content: space-between; align-items: baseline; margin: 0 0 0.15rem; font-size: 0.85rem; white-space: nowrap; }
 .gauge b { font-size: 1.35rem; }
-.gauge progress { display: block; width: 100%; margin: 0.6rem 0 0.475rem; }
+.gauge progress { display: block; width: 100%; margin: 0.6rem 0; }
 
 .keyboard { position: relative; height: 1.3rem; overflow: hidden; border: 1px solid var(--ink); border-radius: 3px; background: var(--ink); }
 .keyboard > * { position: absolute; top: 0; height: 100%; background: white; box-shadow: inset -0.5px 0 #0008; }
@@ -78,7 +78,7 @@ dialog h2 { font: bold 1.8rem/1.1 var(--font-heading); }
 .docket { font-size: 0.8rem; letter-spacing: 0.1em; text-transform: uppercase; }
 .results .verdict { margin-top: 0; font: italic 1.15rem var(--font-heading); }
 .results .keyboard { height: min(5.5rem, 15vh, 15vw); margin-top: 0.8rem; border-top: 0.4rem solid #5d2c22; cursor: pointer; }
-.results .recital { margin: 0.3rem 0 0; font-size: 0.9rem; }
+.results .recital { margin: 0.3rem 0 1rem; font-size: 0.9rem; }
 .tally { display: flex; gap: 0.5rem; justify-content: space-evenly; }
 .tally div { display: flex; flex-direction: column-reverse; justify-content: start; }
 .tally dt { margin: 0; font-size: 0.8rem; }
@@ -96,6 +96,17 @@ dialog h2 { font: bold 1.8rem/1.1 var(--font-heading); }
   .gauge p { font-size: 0.75rem; }
   .coach { font-size: 0.85rem; }
   dialog h2 { font-size: 1.3rem; }
+}
+
+@media (max-height: 32rem) {
+  .results { padding-block: 0.5rem 0.7rem; }
+  .results > *, .results :is(.keyboard, .recital, .verdict) { margin-block: 0 0.25rem; }
+  .tally dd { font-size: 1.1rem; }
+}
+
+/* Where there's room, the count leaves the delivered piano in view. */
+@media (min-width: 70rem) and (min-aspect-ratio: 3 / 2) {
+  .results { width: min(46rem, 44vw); margin-right: 2.5vw; }
 }
 
 /* In a tall window, the title card sits in the sky. */

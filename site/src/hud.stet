@@ -57,6 +57,7 @@ view BrakeButton() {
     class="brake"
     aria-pressed={@brake.is_on}
     on.pointerdown={if event.button == 0 { controls.set_brake(true) }}
+    on.contextmenu={event.prevent_default()}
     on.pointermove={}
     on.pointerup={controls.set_brake(false)}
     on.pointercancel={controls.set_brake(false)}

@@ -19,6 +19,13 @@ test "a player who never drops the piano, but ignores both car doors, arrives wi
 
   expect tab.count(css(".keyboard .broken")) == 10
 
+  for (width, height) in [(360, 640), (740, 360), (1280, 720)] {
+    tab.resize(width, height)
+    (card, button) = (tab.bounding_box(css(".results")), tab.bounding_box("Menu"))
+    expect button.y + button.height < card.y + card.height <= F64(height)
+    expect not tab.overflows_horizontally(css(".results"))
+  }
+
   // The recital opens on D6, which is the 66th key.
   tab.click("hear the recital")
   expect tab.count(css(".keyboard > .pressed:nth-child(66)")) == 1
