@@ -112,3 +112,18 @@ test "the sound stays off after a reload, and braking doesn't turn it back on" {
   tab.click(css(".route.primary"))
   expect tab.attribute("Sound", "aria-pressed") == "false"
 }
+
+test "the plumb bob hangs in the middle at a steady speed, and swings forward under braking" {
+  tab = start_game()
+  for _ in 0..3 {
+    feed_by_keyboard(tab)
+    wait(1.3s)
+  }
+
+  expect color(tab, 380.0, 296.0) == "#6ff0a0"
+
+  // Slowing at 2.4 meters a second squared moves it by 1.1 * 2.4 / 9.8 meters, or 13 pixels.
+  tab.key_down("space")
+  wait(100ms)
+  expect color(tab, 393.0, 296.0) == "#6ff0a0" and color(tab, 380.0, 296.0) != "#6ff0a0"
+}

@@ -10,7 +10,10 @@ pub fn advice(trip: Trip) -> Text {
   rig = trip.rig
   missing = boards_to_start - rig.boards_in_line()
   match rig.pose.stance {
-    :carried if missing > 0 => return "Drag {missing.with_noun("more board", "more boards")} under the front, and the movers will let go."
+    :carried if missing > 0 => {
+      wanted = missing.with_noun("more board", "more boards")
+      return "Drag {wanted} under the front, and the movers will let go."
+    }
     :carried => return "Here we go!"
     :grounded => return "Ouch."
     :tipping if rig.pose.end == :front => return "It's tipping! Get a board under the front!"

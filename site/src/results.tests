@@ -1,5 +1,5 @@
 import test_tabs { css, wait }
-import ./playing { finish_trip, start_game }
+import ./playing { color, finish_trip, start_game }
 
 with test_tabs
 
@@ -24,6 +24,13 @@ test "a player who never drops the piano, but ignores both car doors, arrives wi
     (card, button) = (tab.bounding_box(css(".results")), tab.bounding_box("Menu"))
     expect button.y + button.height < card.y + card.height <= F64(height)
     expect not tab.overflows_horizontally(css(".results"))
+  }
+
+  // The piano on the canvas is missing the same white keys. Each is 3.96 pixels wide at this size.
+  whites = List.filled_by(88, key => key).filter(key => key % 12 is 0 | 2 | 3 | 5 | 7 | 8 | 10)
+  for i, key in whites {
+    is_red = color(tab, 385.2 + 3.96 * F64(i), 348.0) == "#a3212b"
+    expect is_red == (tab.count(css(".keyboard > .broken:nth-child({key + 1})")) == 1)
   }
 
   // The recital opens on D6, which is the 66th key.

@@ -1,5 +1,5 @@
 // Cats, which are drawn facing right.
-import ../camera { Stretch, spot }
+import ../camera { spot }
 import ../rules/cat { Cat, lid_height }
 import ../rules/point { Point }
 import ../rules/trip { Trip }

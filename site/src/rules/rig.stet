@@ -117,6 +117,11 @@ pub fn Rig.advance(edit self, seconds: Tick, conditions: Conditions) {
     (@pose.stance == :level) == every end: End { not is_beyond(@balance, end, @boards) }
   }
 
+  // Rolling never puts a board in the player's hand, so `pull` is the only way to get one.
+  claim every id: BoardId {
+    if @boards[id].place == :held { old @boards[id].place == :held }
+  }
+
   acceleration = @change_speed(seconds, conditions)
   @move_boards(seconds)
   @balance = balance_point(conditions.center, conditions.slope, acceleration)
@@ -125,7 +130,7 @@ pub fn Rig.advance(edit self, seconds: Tick, conditions: Conditions) {
 
 // At the end of the trip, the movers take the piano and bring it to a halt.
 pub fn Rig.unload(edit self, seconds: Tick) {
-  claim @pose.tilt <= old @pose.tilt
+  claim @pose.tilt <= old @pose.tilt and identical(@boards, old @boards)
 
   @pose.lift()
   _ = @change_speed(seconds, Conditions {})

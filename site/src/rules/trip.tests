@@ -59,6 +59,14 @@ test "a board that's tugged stays under the piano until it slips out by itself" 
   expect -1.51 < trip.rig.boards[3].front() <= -1.5
 }
 
+test "catching a teetering piano counts as one close call" {
+  var trip = under_way()
+  while not trip.rig.pose.is_teetering() { trip.advance(0.01, false) }
+  trip.feed_one()
+  trip.advance(1.0, false)
+  expect trip.tally.saves == 1 and trip.tally.crashes == 0
+}
+
 test "letting go of a stuck board feeds nothing" {
   var trip = under_way()
   before = trip.rig
