@@ -98,3 +98,11 @@ test "the pointer can take over from a glove that's holding a board" {
   wait(500ms)
   expect color(tab, 425.0, 308.0) == pink and advice(tab) == rolling
 }
+
+test "the up arrow slams a door" {
+  set_time_limit(2m)
+  tab = start_game()
+  feed_until(tab, () => advice(tab) == "Tap the car door to slam it shut.")
+  tab.press("up")
+  expect advice(tab) == rolling
+}
