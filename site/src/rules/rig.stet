@@ -91,7 +91,11 @@ spec fn only_the_held_board_moved(earlier: Boards, later: Boards) -> Bool {
   }
 }
 
-pub fn Rig.jolt(edit self, deceleration: F64) { @shock = max(@shock, deceleration) }
+pub fn Rig.jolt(edit self, deceleration: F64) {
+  claim identical(self, Rig { ..old self, shock: @shock })
+
+  @shock = max(@shock, deceleration)
+}
 
 // Snags the board that's over a drain, and returns it. `drain` is a place on the street.
 pub fn Rig.snag(edit self, drain: F64) -> BoardId? {
