@@ -1,5 +1,6 @@
 // Where the piano's weight falls, and whether the boards are there to take it.
 import ./boards { Boards, nose, tail }
+import ./rulebook { is_beyond, where_weight_falls }
 
 pub const gravity = 9.8
 
@@ -12,6 +13,8 @@ pub type End = front | back
 // of mass meets its base, if the line runs along gravity less the piano's acceleration. So a steady
 // descent or a sudden stop moves it forward, a shove moves it back, and free rolling does neither.
 pub fn balance_point(center: F64, slope: F64, acceleration: F64) -> F64 {
+  claim identical(result, where_weight_falls(center, slope, acceleration))
+
   center + mass_height * (gravity * slope.sin() - acceleration) / (gravity * slope.cos())
 }
 
@@ -23,18 +26,6 @@ pub fn support_span(boards: Boards) -> Span? {
   back = try under.map(board => board.back()).min()
   front = try under.map(board => board.front()).max()
   Span { back: max(back, tail), front: min(front, nose) }
-}
-
-// A point is beyond the supports if it's off the piano's base, or past every board that's under it.
-pub spec fn is_beyond(point: F64, end: End, boards: Boards) -> Bool {
-  match end {
-    :front => point > nose or every board in boards {
-      if board.is_under() { point > board.front() }
-    }
-    :back => point < tail or every board in boards {
-      if board.is_under() { point < board.back() }
-    }
-  }
 }
 
 // Finds the end of the supports that the balance point has passed, if it has passed either.

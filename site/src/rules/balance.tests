@@ -1,4 +1,5 @@
 import ./fixtures { line_of }
+import ./point { Point }
 
 test "on the level, braking throws the weight forward and a shove throws it back" {
   expect balance_point(0.0, 0.0, 0.0) == 0.0
@@ -10,6 +11,18 @@ test "on a one-in-four hill, the weight hangs straight down unless the piano rol
   slope = (0.25).atan()
   expect balance_point(0.0, slope, 0.0).is_near(0.275, 1e-9)
   expect balance_point(0.0, slope, 9.8 / (17.0).sqrt()).is_near(0.0, 1e-9)
+}
+
+// This checks the formula against the physics, in the frame of the horizon and not the road's.
+test "the push that holds the piano up doesn't turn it, if it comes at the balance point" (
+  shift: i8,
+  grade: i8,
+  urge: i8,
+) {
+  (center, slope, acceleration) = (F64(shift) / 300.0, F64(grade) / 300.0, F64(urge) / 5.0)
+  push = Point(acceleration, 0.0).turned(slope) - Point(0.0, 9.8)
+  arm = Point(balance_point(center, slope, acceleration) - center, 1.1).turned(slope)
+  expect (arm.x * push.y - arm.y * push.x).abs() < 1e-9
 }
 
 test "the piano can bridge a gap, and can balance on the very edge of a board" {

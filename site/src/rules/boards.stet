@@ -1,5 +1,6 @@
 // The five skateboards, and how they slip, snag and veer.
 import ./point { approach }
+import ./rulebook { is_support }
 
 pub const board_count = 5
 pub const board_length = 0.84
@@ -53,7 +54,11 @@ pub data Board {
 pub fn Board.front(self) -> F64 { @offset + board_length / 2.0 }
 pub fn Board.back(self) -> F64 { @offset - board_length / 2.0 }
 
-pub fn Board.is_under(self) -> Bool { @place == :in_line and @front() > tail and @back() < nose }
+pub fn Board.is_under(self) -> Bool {
+  claim result == is_support(self)
+
+  @place == :in_line and @front() > tail and @back() < nose
+}
 
 // Lists the boards that are in one place, rearmost first.
 pub fn from_the_back(boards: Boards, place: Place) -> List<BoardId> {

@@ -1,5 +1,13 @@
 import ./fixtures { line_of }
 
+test "a board is under the piano while it's in line, and any part of it is beneath the base" {
+  for (offset, is_under) in [(-1.93, false), (-1.91, true), (1.91, true), (1.93, false)] {
+    expect Board { place: :in_line, offset }.is_under() == is_under
+  }
+
+  for place in [Place.loose, :held] { expect not Board { place, offset: 0.0 }.is_under() }
+}
+
 test "boards slip backward, and come loose once they're clear of the tail" {
   var boards = line_of([-1.6, 1.0])
   slip(edit boards, 1.0)

@@ -1,8 +1,9 @@
 // The piano and its boards together. Other files can read a Rig, but only this one can change it.
-import ./balance { End, balance_point, gravity, is_beyond }
+import ./balance { End, balance_point, gravity }
 import ./boards { Board, BoardId, Boards }
 import ./point { approach }
 import ./pose { Pose, Tick }
+import ./rulebook { is_beyond, is_support, where_weight_falls }
 
 // The movers set the piano down once this many boards are under it.
 pub const boards_to_start = 3
@@ -60,7 +61,7 @@ pub fn Rig.pull(edit self, id: BoardId) -> Bool {
   claim every other: BoardId { other == id or identical(@boards[other], old @boards[other]) }
 
   // No pull takes any support from a level piano.
-  claim if @pose.stance == :level { @boards[id].is_under() == old @boards[id].is_under() }
+  claim if @pose.stance == :level { is_support(@boards[id]) == is_support(old @boards[id]) }
 
   if @bears_weight(id) or @held() is not none { return false }
   @boards[id].place = :held
@@ -109,7 +110,7 @@ pub fn Rig.advance(edit self, seconds: Tick, conditions: Conditions) {
   // The balance point allows for the change in speed that really happened.
   claim identical(
     @balance,
-    balance_point(conditions.center, conditions.slope, (@speed - old @speed) / seconds),
+    where_weight_falls(conditions.center, conditions.slope, (@speed - old @speed) / seconds),
   )
 
   // The tilt grows only while the balance point is beyond the supports at the low end.

@@ -1,0 +1,34 @@
+// What the words in the rules mean. The claims are written in these terms, and nothing here is ever
+// run. It repeats the code's figures and formulas on purpose, and imports only types, so that a
+// slip in the code can't change a claim along with it.
+import ./balance { End }
+import ./boards { Board, Boards }
+
+// A board is 0.84 meters long.
+pub spec fn front_of(board: Board) -> F64 { board.offset + 0.42 }
+pub spec fn back_of(board: Board) -> F64 { board.offset - 0.42 }
+
+// A support is a board that's in line, with some part of it under the piano's three-meter base.
+pub spec fn is_support(board: Board) -> Bool {
+  board.place == :in_line and -1.5 < front_of(board) and back_of(board) < 1.5
+}
+
+// A point is beyond the supports if it's off the piano's base, or past every one of them.
+pub spec fn is_beyond(point: F64, end: End, boards: Boards) -> Bool {
+  match end {
+    :front => point > 1.5 or every board in boards {
+      if is_support(board) { point > front_of(board) }
+    }
+    :back => point < -1.5 or every board in boards {
+      if is_support(board) { point < back_of(board) }
+    }
+  }
+}
+
+// The balance point. The center of mass is 1.1 meters up, and is pulled into the road by part of
+// gravity, and along it by the rest of gravity less the piano's acceleration.
+pub spec fn where_weight_falls(center: F64, slope: F64, acceleration: F64) -> F64 {
+  into_the_road = 9.8 * slope.cos()
+  along_the_road = 9.8 * slope.sin() - acceleration
+  center + 1.1 * along_the_road / into_the_road
+}
