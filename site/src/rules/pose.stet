@@ -1,7 +1,7 @@
 // How the piano tips, rights itself and hits the road.
 import ./balance { End, Span, overhanging_end, support_span }
 import ./boards { Board, Boards, board_height, nose, tail }
-import ./rulebook { is_beyond, is_support }
+import ./rulebook { is_beyond, is_loaded, is_support }
 
 // The simulation moves in steps of this many seconds.
 pub type Tick = F64 where 0.0001 <= it <= 0.02
@@ -39,6 +39,7 @@ pub fn Pose.is_teetering(self) -> Bool { @stance == :tipping and @tilt >= daylig
 
 // A board under the piano bears weight, unless the piano has been lifted or has tipped off it.
 pub fn Pose.presses_on(self, board: Board) -> Bool {
+  claim result == is_loaded(board, self)
   claim if @stance == :level { result == is_support(board) }
 
   if @stance == :carried or not board.is_under() { return false }

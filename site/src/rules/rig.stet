@@ -3,7 +3,7 @@ import ./balance { End, balance_point, gravity }
 import ./boards { Board, BoardId, Boards }
 import ./point { approach }
 import ./pose { Pose, Tick }
-import ./rulebook { is_beyond, is_support, where_weight_falls }
+import ./rulebook { is_beyond, is_loaded, is_support, where_weight_falls }
 
 // The movers set the piano down once this many boards are under it.
 pub const boards_to_start = 3
@@ -56,12 +56,16 @@ pub fn Rig.boards_in_line(self) -> Int { @boards.count(board => board.place == :
 
 // Takes a board in hand. Returns false if it's bearing weight, or the hand is full.
 pub fn Rig.pull(edit self, id: BoardId) -> Bool {
-  claim result == (not old @bears_weight(id) and old @held() is none)
+  spec was_hand_empty = every board in old @boards { board.place != :held }
+  claim result == (was_hand_empty and not is_loaded(old @boards[id], old @pose))
   claim if result { @boards[id].place == :held } else { identical(self, old self) }
   claim every other: BoardId { other == id or identical(@boards[other], old @boards[other]) }
+  claim identical(self, Rig { ..old self, boards: @boards })
 
-  // No pull takes any support from a level piano.
-  claim if @pose.stance == :level { is_support(@boards[id]) == is_support(old @boards[id]) }
+  // No pull takes any support from a piano that's level, or on its way back to level.
+  claim if @pose.stance is :level | :righting {
+    is_support(@boards[id]) == is_support(old @boards[id])
+  }
 
   if @bears_weight(id) or @held() is not none { return false }
   @boards[id].place = :held

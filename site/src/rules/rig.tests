@@ -69,12 +69,32 @@ test "a board under the nose saves a teetering piano" {
   rig.roll_until(it => it.pose.stance == :level)
 }
 
+test "the board that saved the piano can't be pulled while it comes level" {
+  var rig = rolling_on([-1.0, 0.0])
+  rig.roll_until(it => it.pose.tilt > 0.1)
+  expect rig.pull(4)
+  rig.feed()
+  while rig.pose.stance != :level {
+    expect not rig.pull(4) and not rig.pull(1)
+    rig.advance(0.01, Conditions {})
+  }
+}
+
 test "a board can be pulled once the piano has tipped off it, but the pivot can't" {
   var rig = rolling_on([-1.0, 0.0])
   expect not rig.pull(0) and not rig.pull(1)
   rig.roll_until(it => it.pose.is_teetering())
   expect not rig.pull(1)
   expect rig.boards[0].is_under() and rig.pull(0)
+}
+
+test "a piano that's tipping backward rests on its rearmost board, and lifts off the next" {
+  var rig = rolling_on([0.9, 1.8])
+  rig.advance(0.01, Conditions {})
+  expect rig.pose.stance == :tipping and not rig.pull(0) and not rig.pull(1)
+  rig.roll_until(it => it.pose.is_teetering())
+  expect rig.pose.end == :back and not rig.pull(0)
+  expect rig.boards[1].is_under() and rig.pull(1)
 }
 
 type Move =

@@ -3,6 +3,7 @@
 // slip in the code can't change a claim along with it.
 import ./balance { End }
 import ./boards { Board, Boards }
+import ./pose { Pose }
 
 // A board is 0.84 meters long.
 pub spec fn front_of(board: Board) -> F64 { board.offset + 0.42 }
@@ -31,4 +32,19 @@ pub spec fn where_weight_falls(center: F64, slope: F64, acceleration: F64) -> F6
   into_the_road = 9.8 * slope.cos()
   along_the_road = 9.8 * slope.sin() - acceleration
   center + 1.1 * along_the_road / into_the_road
+}
+
+// Every support bears weight, unless the movers have the piano, or it has tipped far enough to show
+// daylight and the whole board is on the raised side of the pivot.
+pub spec fn is_loaded(board: Board, pose: Pose) -> Bool {
+  is_on_raised_side = match pose.end {
+    :front => not (front_of(board) >= pose.pivot)
+    :back => not (back_of(board) <= pose.pivot)
+  }
+
+  is_support(board) and match pose.stance {
+    :level | :righting => true
+    :tipping | :grounded => not (pose.tilt >= 0.03 and is_on_raised_side)
+    :carried => false
+  }
 }
