@@ -1,6 +1,6 @@
 // Where the piano's weight falls, and whether the boards are there to take it.
 import ./boards { Boards, nose, tail }
-import ./rulebook { is_beyond, where_weight_falls }
+import ./rulebook { is_beyond, is_support, where_weight_falls }
 
 pub const gravity = 9.8
 
@@ -22,6 +22,8 @@ pub fn balance_point(center: F64, slope: F64, acceleration: F64) -> F64 {
 pub data Span { back: F64, front: F64 }
 
 pub fn support_span(boards: Boards) -> Span? {
+  claim (result is none) == every board in boards { not is_support(board) }
+
   under = boards.filter(board => board.is_under())
   back = try under.map(board => board.back()).min()
   front = try under.map(board => board.front()).max()

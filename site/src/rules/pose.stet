@@ -66,15 +66,17 @@ pub fn Pose.advance(edit self, seconds: Tick, balance: F64, boards: Boards) {
     return
   }
 
+  // With nothing under it, the piano drops on its low end, or on its nose if it's level.
+  span = support_span(boards) else {
+    if @tilt == 0.0 { @end = :front }
+    @stance = :grounded
+    return
+  }
+
   // A piano that's leaning one way has to come level before it can tip the other.
   if overhanging_end(balance, boards) is some(end) and (end == @end or @tilt == 0.0) {
     @end = end
     @stance = :tipping
-    span = support_span(boards) else {
-      @stance = :grounded
-      return
-    }
-
     @fall(seconds, balance, span)
   } else {
     @straighten(seconds)

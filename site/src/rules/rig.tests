@@ -49,6 +49,14 @@ test "a piano with no boards under it drops flat" {
   expect rig.pose.stance == :grounded and rig.pose.tilt == 0.0
 }
 
+test "a piano that's tipping backward lands on its tail when a drain takes its last board" {
+  var rig = rolling_on([1.5])
+  rig.roll_until(it => it.pose.is_teetering())
+  expect rig.snag(rig.distance + rig.boards[0].offset) == some(0)
+  rig.roll_until(it => it.boards[0].place == :loose)
+  expect rig.pose.stance == :grounded and rig.pose.end == :back
+}
+
 test "braking or a jolt tips a piano that would have stayed level" {
   var coasting = rolling_on([-0.2]), braked = rolling_on([-0.2]), jolted = rolling_on([-0.2])
   coasting.advance(0.01, Conditions {})

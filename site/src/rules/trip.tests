@@ -67,6 +67,18 @@ test "catching a teetering piano counts as one close call" {
   expect trip.tally.saves == 1 and trip.tally.crashes == 0
 }
 
+// On this street, the piano is leaning backward when a drain takes its last board.
+test "a slow player's piano never rolls on with nothing under it" {
+  var trip = Trip(:allegro, 129)
+  for tick in 0..1400 {
+    if tick % 260 == 0 { trip.feed_one() }
+    trip.advance(0.01, false)
+    if trip.rig.is_rolling() { expect trip.rig.boards.any(board => board.is_under()) }
+  }
+
+  expect trip.take_events().has(:crashed(:back))
+}
+
 test "letting go of a stuck board feeds nothing" {
   var trip = under_way()
   before = trip.rig
