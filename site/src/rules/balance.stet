@@ -1,6 +1,6 @@
 // Where the piano's weight falls, and whether the boards are there to take it.
 import ./boards { Boards, nose, tail }
-import ./rulebook { is_beyond, is_support, where_weight_falls }
+import ./rulebook { back_of, front_of, is_beyond, is_support, where_weight_falls }
 
 pub const gravity = 9.8
 
@@ -23,6 +23,20 @@ pub data Span { back: F64, front: F64 }
 
 pub fn support_span(boards: Boards) -> Span? {
   claim (result is none) == every board in boards { not is_support(board) }
+
+  // The bar that the player sees covers exactly the points at which the piano can balance.
+  claim if result is some(span) {
+    every point: F64 {
+      is_beyond(point, :front, boards) == (point > span.front)
+        and is_beyond(point, :back, boards) == (point < span.back)
+    }
+  }
+
+  // Some support reaches each end of it.
+  claim if result is some(span) {
+    (any board in boards { is_support(board) and front_of(board) >= span.front })
+      and (any board in boards { is_support(board) and back_of(board) <= span.back })
+  }
 
   under = boards.filter(board => board.is_under())
   back = try under.map(board => board.back()).min()

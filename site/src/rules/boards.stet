@@ -1,6 +1,6 @@
 // The five skateboards, and how they slip, snag and veer.
 import ./point { approach }
-import ./rulebook { is_support }
+import ./rulebook { is_hand_unchanged, is_support }
 
 pub const board_count = 5
 pub const board_length = 0.84
@@ -60,8 +60,12 @@ pub fn Board.is_under(self) -> Bool {
   @place == :in_line and @front() > tail and @back() < nose
 }
 
+pub fn count_in_line(boards: Boards) -> Int { boards.count(board => board.place == :in_line) }
+
 // Lists the boards that are in one place, rearmost first.
 pub fn from_the_back(boards: Boards, place: Place) -> List<BoardId> {
+  claim every id: BoardId { result.has(id) == (boards[id].place == place) }
+
   var ids = List<BoardId>()
   for id in 0..board_count {
     if boards[id].place == place { ids.push(id) }
@@ -78,6 +82,8 @@ pub fn feed_offset(boards: Boards) -> F64 {
 
 // Lets the line fall behind while the piano travels. Each board pushes the ones behind it.
 pub fn slip(edit boards: Boards, travel: F64) {
+  claim is_hand_unchanged(old boards, boards)
+
   var limit = F64.infinity()
   for id in from_the_back(boards, :in_line).reversed() {
     boards[id].slip(travel, limit)
@@ -108,6 +114,8 @@ pub fn snag(edit boards: Boards, drain: F64) -> BoardId? {
 
 // Spaces the line evenly under a piano that's being held up. Returns true once it's in place.
 pub fn line_up(edit boards: Boards, seconds: F64) -> Bool {
+  claim is_hand_unchanged(old boards, boards)
+
   var is_in_place = true
   for rank, id in from_the_back(boards, :in_line) {
     goal = F64(rank) - 0.9
@@ -122,6 +130,8 @@ pub fn line_up(edit boards: Boards, seconds: F64) -> Bool {
 
 // Loose boards lag behind and veer toward the gutter, until they're caught by the broom.
 pub fn drift(edit boards: Boards, travel: F64, seconds: F64) {
+  claim is_hand_unchanged(old boards, boards)
+
   for rank, id in from_the_back(boards, :loose) {
     edit board = boards[id]
     board.lane = min(board.lane + board.veer * seconds, gutter)

@@ -60,6 +60,15 @@ pub fn Pose.advance(edit self, seconds: Tick, balance: F64, boards: Boards) {
     (@stance == :level) == every end: End { not is_beyond(balance, end, boards) }
   }
 
+  claim if @stance == :level {
+    every end: End { not is_beyond(balance, end, boards) }
+  }
+
+  claim if @stance == :tipping { is_beyond(balance, @end, boards) }
+  claim if @stance is :level | :tipping | :righting {
+    any board in boards { is_loaded(board, self) }
+  }
+
   if @stance == :grounded { return }
   if @stance == :carried {
     @straighten(seconds)
@@ -74,13 +83,14 @@ pub fn Pose.advance(edit self, seconds: Tick, balance: F64, boards: Boards) {
   }
 
   // A piano that's leaning one way has to come level before it can tip the other.
-  if overhanging_end(balance, boards) is some(end) and (end == @end or @tilt == 0.0) {
+  overhang = overhanging_end(balance, boards)
+  if overhang is some(end) and (end == @end or @tilt == 0.0) {
     @end = end
     @stance = :tipping
     @fall(seconds, balance, span)
   } else {
     @straighten(seconds)
-    @stance = if @tilt == 0.0 { :level } else { :righting }
+    @stance = if @tilt == 0.0 and overhang is none { :level } else { :righting }
   }
 }
 

@@ -3,7 +3,7 @@ import ./balance { End, balance_point, gravity }
 import ./boards { Board, BoardId, Boards }
 import ./point { approach }
 import ./pose { Pose, Tick }
-import ./rulebook { is_beyond, is_loaded, is_support, where_weight_falls }
+import ./rulebook { is_beyond, is_hand_unchanged, is_loaded, is_support, where_weight_falls }
 
 // The movers set the piano down once this many boards are under it.
 pub const boards_to_start = 3
@@ -29,6 +29,14 @@ pub type Rig {
   shock: F64 = 0.0,
 }
   claim @boards.count(board => board.place == :held) <= 1
+  // Whatever the player has done, a piano that's rolling rests on a board,
+  claim if @pose.stance is :level | :tipping | :righting {
+    any board in @boards { is_loaded(board, @pose) }
+  }
+  // and one that's level has its balance point over its supports.
+  claim if @pose.stance == :level {
+    every end: End { not is_beyond(@balance, end, @boards) }
+  }
 
 // What the piano has to put up with. `center` is the offset of its center of mass.
 pub data Conditions { slope: F64 = 0.0, center: F64 = 0.0, is_braking: Bool = false }
@@ -52,7 +60,7 @@ pub fn Rig.held(self) -> BoardId? { @boards.find_where(board => board.place == :
 
 pub fn Rig.is_rolling(self) -> Bool { @pose.stance is :level | :tipping | :righting }
 
-pub fn Rig.boards_in_line(self) -> Int { @boards.count(board => board.place == :in_line) }
+pub fn Rig.boards_in_line(self) -> Int { boards.count_in_line(@boards) }
 
 // Takes a board in hand. Returns false if it's bearing weight, or the hand is full.
 pub fn Rig.pull(edit self, id: BoardId) -> Bool {
@@ -65,6 +73,13 @@ pub fn Rig.pull(edit self, id: BoardId) -> Bool {
   // No pull takes any support from a piano that's level, or on its way back to level.
   claim if @pose.stance is :level | :righting {
     is_support(@boards[id]) == is_support(old @boards[id])
+  }
+
+  // Nor does it take away the edge that a tipping piano is turning on.
+  claim if @pose.stance == :tipping {
+    every point: F64 {
+      is_beyond(point, @pose.end, @boards) == is_beyond(point, @pose.end, old @boards)
+    }
   }
 
   if @bears_weight(id) or @held() is not none { return false }
@@ -127,12 +142,10 @@ pub fn Rig.advance(edit self, seconds: Tick, conditions: Conditions) {
   }
 
   // Rolling never puts a board in the player's hand, so `pull` is the only way to get one.
-  claim every id: BoardId {
-    if @boards[id].place == :held { old @boards[id].place == :held }
-  }
+  claim is_hand_unchanged(old @boards, @boards)
 
   acceleration = @change_speed(seconds, conditions)
-  @move_boards(seconds)
+  move_boards(edit @boards, edit @pose, @speed, seconds)
   @balance = balance_point(conditions.center, conditions.slope, acceleration)
   @pose.advance(seconds, @balance, @boards)
 }
@@ -167,19 +180,20 @@ fn Rig.urge(self, conditions: Conditions) -> F64 {
   gravity * conditions.slope.sin() - rolling_drag * @speed + mover - @shock
 }
 
-fn Rig.move_boards(edit self, seconds: Tick) {
-  claim identical(@speed, old @speed)
-  claim @pose.tilt == old @pose.tilt and @pose.end == old @pose.end
-  claim if old @pose.stance == :level { @pose.stance == :level }
+// This takes a Rig's parts, since the Rig's claims don't hold again until its pose has caught up.
+fn move_boards(edit all: Boards, edit pose: Pose, speed: F64, seconds: Tick) {
+  claim pose.tilt == old pose.tilt and pose.end == old pose.end
+  claim if old pose.stance == :level { pose.stance == :level }
+  claim is_hand_unchanged(old all, all)
 
-  travel = @speed * seconds
-  boards.drift(edit @boards, travel, seconds)
-  match @pose.stance {
-    :level | :righting | :tipping => boards.slip(edit @boards, travel)
-    :grounded => if @speed == 0.0 { @pose.lift() }
+  travel = speed * seconds
+  boards.drift(edit all, travel, seconds)
+  match pose.stance {
+    :level | :righting | :tipping => boards.slip(edit all, travel)
+    :grounded => if speed == 0.0 { pose.lift() }
     :carried => {
-      is_lined_up = boards.line_up(edit @boards, seconds)
-      if is_lined_up and @boards_in_line() >= boards_to_start { @pose.set_down() }
+      is_lined_up = boards.line_up(edit all, seconds)
+      if is_lined_up and boards.count_in_line(all) >= boards_to_start { pose.set_down() }
     }
   }
 }

@@ -77,6 +77,17 @@ test "a board under the nose saves a teetering piano" {
   rig.roll_until(it => it.pose.stance == :level)
 }
 
+test "a piano that rocks from one end to the other isn't level on the way" {
+  var rig = rolling_on([0.0])
+  for _ in 0..20 { rig.advance(0.01, Conditions { center: 1.0 }) }
+  while rig.pose.end == :front {
+    expect rig.pose.stance != :level
+    rig.advance(0.01, Conditions { center: -1.0 })
+  }
+
+  expect rig.pose.stance == :tipping
+}
+
 test "the board that saved the piano can't be pulled while it comes level" {
   var rig = rolling_on([-1.0, 0.0])
   rig.roll_until(it => it.pose.tilt > 0.1)

@@ -2,7 +2,7 @@
 // run. It repeats the code's figures and formulas on purpose, and imports only types, so that a
 // slip in the code can't change a claim along with it.
 import ./balance { End }
-import ./boards { Board, Boards }
+import ./boards { Board, BoardId, Boards }
 import ./pose { Pose }
 
 // A board is 0.84 meters long.
@@ -47,4 +47,8 @@ pub spec fn is_loaded(board: Board, pose: Pose) -> Bool {
     :tipping | :grounded => not (pose.tilt >= 0.03 and is_on_raised_side)
     :carried => false
   }
+}
+
+pub spec fn is_hand_unchanged(earlier: Boards, later: Boards) -> Bool {
+  every id: BoardId { (later[id].place == :held) == (earlier[id].place == :held) }
 }
