@@ -11,6 +11,12 @@ pub data Car { at: F64, door: Door = :about_to_open, swing: F64 = 0.0 }
 
 // `nose` is a place on the street. Returns true if it has just hit the door.
 pub fn Car.advance(edit self, seconds: F64, nose: F64) -> Bool {
+  claim result == (nose >= @at and @door == :torn_off and old @door != :torn_off)
+  claim if old @door == :open { result == (nose >= @at) }
+
+  // A door that has been slammed stays shut, and none can be hit twice.
+  claim if old @door is :slammed | :torn_off { @door == old @door }
+
   if @door == :about_to_open and @at - nose < careless_distance { @door = :open }
   @swing = approach(@swing, if @door == :open { 1.0 } else { 0.0 }, 4.0 * seconds)
   is_hit = @door == :open and nose >= @at

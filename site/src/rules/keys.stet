@@ -16,12 +16,27 @@ pub fn Keys.new() -> Keys {
 
 pub fn Keys.works(self, key: Key) -> Bool { @is_intact[key] }
 
-pub fn Keys.working(self) -> Int { @is_intact.count(is_intact => is_intact) }
+pub fn Keys.working(self) -> Int {
+  claim result == range_list(0, 88).count(key => @works(key))
+
+  @is_intact.count(is_intact => is_intact)
+}
 
 pub fn Keys.broken(self) -> Int {
   claim @working() + result == 88
 
   @is_intact.count(is_intact => not is_intact)
+}
+
+// This many more keys are broken, or all of them if fewer were left.
+pub spec fn Keys.has_lost(self, count: Int, earlier: Keys) -> Bool {
+  @working() == max(earlier.working() - count, 0) and @has_none_mended(earlier)
+}
+
+pub spec fn Keys.has_none_mended(self, earlier: Keys) -> Bool {
+  every key: Key {
+    if @works(key) { earlier.works(key) }
+  }
 }
 
 // Breaks the working key that's nearest to `aim`, and returns it.

@@ -153,6 +153,8 @@ pub fn Rig.advance(edit self, seconds: Tick, conditions: Conditions) {
 // At the end of the trip, the movers take the piano and bring it to a halt.
 pub fn Rig.unload(edit self, seconds: Tick) {
   claim @pose.tilt <= old @pose.tilt and identical(@boards, old @boards)
+  claim if old @speed >= 0.0 { @speed >= 0.0 }
+  claim if old @speed >= 0.0 and old @distance >= 0.0 { @distance >= old @distance }
 
   @pose.lift()
   _ = @change_speed(seconds, Conditions {})

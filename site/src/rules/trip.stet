@@ -64,8 +64,11 @@ pub type Trip {
   events: List<Event> = [],
   rng: Rng,
 }
+  claim @tally.doors_hit == @cars.count(car => car.door == :torn_off)
 
 pub fn Trip.new(route: Route, seed: Int) -> Trip {
+  claim result.keys.working() == 88
+
   street = Street(route, seed)
   Trip {
     drains: places_of(:drain, street).map(at => Drain { at }),
@@ -91,11 +94,16 @@ pub fn Trip.meters_left(self) -> Int {
 pub fn Trip.center_of_mass(self) -> F64 { @cats.sum(cat => cat.pull_on(@rig.distance)) }
 
 // Returns what has happened since the last call.
-pub fn Trip.take_events(edit self) -> List<Event> { replace(edit @events, []) }
+pub fn Trip.take_events(edit self) -> List<Event> {
+  claim identical(self, Trip { ..old self, events: @events })
+
+  replace(edit @events, [])
+}
 
 // Takes hold of a board. One that's bearing weight stays put, and comes away as soon as it's free.
 pub fn Trip.grab(edit self, id: BoardId) {
   claim if old @rig.bears_weight(id) { identical(@rig, old @rig) }
+  claim identical(@keys, old @keys)
 
   if @grip is not none or @is_over() { return }
   @grip = id
@@ -107,6 +115,8 @@ fn Trip.tug(edit self) {
 }
 
 pub fn Trip.release(edit self, drop: Drop) {
+  claim identical(@keys, old @keys)
+
   @grip = none
   if @rig.held() is none { return }
   match drop {
@@ -121,6 +131,13 @@ pub fn Trip.release(edit self, drop: Drop) {
 
 // Lists the most urgent first: open doors, then cats in the road, and then those on the piano.
 pub fn Trip.nuisances(self) -> List<Nuisance> {
+  claim every nuisance in result {
+    match nuisance {
+      :door(i) => 0 <= i < @cars.size and @cars[i].door == :open
+      :cat(i) => 0 <= i < @cats.size
+    }
+  }
+
   var found = List<Nuisance>()
   if @is_over() { return found }
   for i, car in @cars {
@@ -135,6 +152,8 @@ pub fn Trip.nuisances(self) -> List<Nuisance> {
 }
 
 pub fn Trip.shoo(edit self, nuisance: Nuisance) {
+  claim identical(self, Trip { ..old self, cats: @cats, cars: @cars, events: @events })
+
   if not @nuisances().has(nuisance) { return }
   match nuisance {
     :cat(i) => @cats[i].shoo()
@@ -145,15 +164,43 @@ pub fn Trip.shoo(edit self, nuisance: Nuisance) {
 }
 
 pub fn Trip.advance(edit self, seconds: F64, wants_brake: Bool) {
+  claim @has_paid_for_mishaps_since(old self)
+
+  // The count is final once the trip is over. The test of the speed only rules out NaN.
+  spec was_over = old @is_over() and old @rig.speed >= 0.0
+  claim if was_over { @is_over() and identical(@keys, old @keys) }
+
   count = (seconds / longest_tick).ceil().to_int_clamped(low: 1)
   tick = Tick.of(seconds / F64(count)) else return
   for _ in 0..count {
+    invariant @has_paid_for_mishaps_since(old self)
+    invariant if was_over {
+      @is_over() and identical(@keys, old @keys) and @rig.speed >= 0.0
+    }
+
     @brake.advance(tick, wants_brake and @rig.is_rolling())
     if @is_over() { @rig.unload(tick) } else { @roll(tick) }
   }
 }
 
+// A broken key stays broken. A door costs five keys, a crash at least three, and nothing else any.
+spec fn Trip.has_paid_for_mishaps_since(self, earlier: Trip) -> Bool {
+  crashes = @tally.crashes - earlier.tally.crashes
+  doors = @tally.doors_hit - earlier.tally.doors_hit
+  most_left = max(earlier.keys.working() - 3 * crashes - 5 * doors, 0)
+  crashes >= 0
+    and doors >= 0
+    and @keys.has_none_mended(earlier.keys)
+    and if crashes == 0 { @keys.working() == most_left } else { @keys.working() <= most_left }
+}
+
 fn Trip.roll(edit self, seconds: Tick) {
+  claim @has_paid_for_mishaps_since(old self)
+
+  // A crash is counted exactly when the piano hits the road.
+  claim @tally.crashes - old @tally.crashes
+    == if @rig.pose.stance == :grounded and old @rig.pose.stance != :grounded { 1 } else { 0 }
+
   if @rig.distance > 0.0 { @tally.seconds += seconds }
   earlier = @rig.pose
   @rig.advance(seconds, @conditions())
@@ -195,7 +242,9 @@ fn Trip.crash(edit self) {
 }
 
 // The piano travels treble first, and most of the damage is near the end that's hit.
-fn Trip.break_keys(edit self, count: Int, end: End) {
+fn Trip.break_keys(edit self, count: Size, end: End) {
+  claim @keys.has_lost(count, old @keys)
+
   for _ in 0..count {
     depth = min(@rng.below(key_count), @rng.below(key_count))
     aim = if end == :front { key_count - 1 - depth } else { depth }
@@ -214,7 +263,11 @@ fn Trip.cross_drains(edit self) {
 }
 
 fn Trip.pass_cars(edit self, seconds: F64) {
+  claim @has_paid_for_mishaps_since(old self) and @tally.crashes == old @tally.crashes
+
   for i in 0..@cars.size {
+    invariant @has_paid_for_mishaps_since(old self) and @tally.crashes == old @tally.crashes
+
     if not @cars[i].advance(seconds, @rig.distance + nose) { continue }
     @rig.jolt(door_jolt)
     @tally.doors_hit += 1
