@@ -3,7 +3,10 @@ import ./balance { End, balance_point, gravity }
 import ./boards { Board, BoardId, Boards }
 import ./point { approach }
 import ./pose { Pose, Tick }
-import ./rulebook { is_beyond, is_hand_unchanged, is_loaded, is_support, where_weight_falls }
+import ./rulebook {
+  is_beyond, is_hand_unchanged, is_loaded, is_support, only_the_held_board_moved,
+  where_weight_falls,
+}
 
 // The movers set the piano down once this many boards are under it.
 pub const boards_to_start = 3
@@ -103,12 +106,6 @@ pub fn Rig.let_go(edit self, offset: F64, lane: F64) {
 
   id = @held() else return
   @boards[id].set_down(offset, lane)
-}
-
-spec fn only_the_held_board_moved(earlier: Boards, later: Boards) -> Bool {
-  every id: BoardId {
-    later[id].place != :held and (earlier[id].place == :held or identical(later[id], earlier[id]))
-  }
 }
 
 pub fn Rig.jolt(edit self, deceleration: F64) {

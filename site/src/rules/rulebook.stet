@@ -52,3 +52,10 @@ pub spec fn is_loaded(board: Board, pose: Pose) -> Bool {
 pub spec fn is_hand_unchanged(earlier: Boards, later: Boards) -> Bool {
   every id: BoardId { (later[id].place == :held) == (earlier[id].place == :held) }
 }
+
+// The hand is now empty, and every other board is where it was.
+pub spec fn only_the_held_board_moved(earlier: Boards, later: Boards) -> Bool {
+  every id: BoardId {
+    later[id].place != :held and (earlier[id].place == :held or identical(later[id], earlier[id]))
+  }
+}

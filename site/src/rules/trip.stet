@@ -8,6 +8,7 @@ import ./cat { Cat, Oncoming }
 import ./keys { Key, Keys, key_count }
 import ./pose { Pose, Tick }
 import ./rig { Conditions, Rig }
+import ./rulebook { is_beyond, is_loaded, only_the_held_board_moved, where_weight_falls }
 import ./street { HazardKind, Route, Street, front_door_of, lot_at }
 
 const longest_tick = 0.01
@@ -65,6 +66,10 @@ pub type Trip {
   rng: Rng,
 }
   claim @tally.doors_hit == @cars.count(car => car.door == :torn_off)
+  // No board is in hand but the one that the player took hold of.
+  claim every id: BoardId {
+    if @rig.boards[id].place == :held { @grip == some(id) }
+  }
 
 pub fn Trip.new(route: Route, seed: Int) -> Trip {
   claim result.keys.working() == 88
@@ -102,8 +107,19 @@ pub fn Trip.take_events(edit self) -> List<Event> {
 
 // Takes hold of a board. One that's bearing weight stays put, and comes away as soon as it's free.
 pub fn Trip.grab(edit self, id: BoardId) {
-  claim if old @rig.bears_weight(id) { identical(@rig, old @rig) }
-  claim identical(@keys, old @keys)
+  spec was_loaded = is_loaded(old @rig.boards[id], old @rig.pose)
+  claim if was_loaded { identical(@rig, old @rig) }
+  claim if old @grip is none and not old @is_over() {
+    @grip == some(id) and (was_loaded or @rig.boards[id].place == :held)
+  }
+
+  claim every other: BoardId {
+    if is_loaded(old @rig.boards[other], @rig.pose) {
+      identical(@rig.boards[other], old @rig.boards[other])
+    }
+  }
+
+  claim identical(@keys, old @keys) and identical(@rig.pose, old @rig.pose)
 
   if @grip is not none or @is_over() { return }
   @grip = id
@@ -115,7 +131,14 @@ fn Trip.tug(edit self) {
 }
 
 pub fn Trip.release(edit self, drop: Drop) {
-  claim identical(@keys, old @keys)
+  claim @grip is none and only_the_held_board_moved(old @rig.boards, @rig.boards)
+  claim every id: BoardId {
+    if old @rig.boards[id].place == :held {
+      (@rig.boards[id].place == :in_line) == (drop is :at_the_nose)
+    }
+  }
+
+  claim identical(@keys, old @keys) and identical(@rig.pose, old @rig.pose)
 
   @grip = none
   if @rig.held() is none { return }
@@ -129,22 +152,32 @@ pub fn Trip.release(edit self, drop: Drop) {
   }
 }
 
+spec fn Trip.is_bothered_by(self, nuisance: Nuisance) -> Bool {
+  not @is_over() and match nuisance {
+    :door(i) => 0 <= i < @cars.size and @cars[i].door == :open
+    :cat(i) => 0 <= i < @cats.size and @cats[i].mood is :strolling | :sitting | :riding
+  }
+}
+
 // Lists the most urgent first: open doors, then cats in the road, and then those on the piano.
 pub fn Trip.nuisances(self) -> List<Nuisance> {
-  claim every nuisance in result {
-    match nuisance {
-      :door(i) => 0 <= i < @cars.size and @cars[i].door == :open
-      :cat(i) => 0 <= i < @cats.size
-    }
-  }
+  claim every nuisance: Nuisance { result.has(nuisance) == @is_bothered_by(nuisance) }
 
   var found = List<Nuisance>()
   if @is_over() { return found }
   for i, car in @cars {
+    invariant every n: Nuisance {
+      found.has(n) == (@is_bothered_by(n) and n is :door(j) and j < i)
+    }
+
     if car.door == :open { found.push(:door(i)) }
   }
 
   for i, cat in reverse @cats {
+    invariant every n: Nuisance {
+      found.has(n) == (@is_bothered_by(n) and not (n is :cat(j) and j < i))
+    }
+
     if cat.is_a_nuisance() { found.push(:cat(i)) }
   }
 
@@ -153,6 +186,8 @@ pub fn Trip.nuisances(self) -> List<Nuisance> {
 
 pub fn Trip.shoo(edit self, nuisance: Nuisance) {
   claim identical(self, Trip { ..old self, cats: @cats, cars: @cars, events: @events })
+  claim not @is_bothered_by(nuisance)
+  claim if not old @is_bothered_by(nuisance) { identical(self, old self) }
 
   if not @nuisances().has(nuisance) { return }
   match nuisance {
@@ -170,10 +205,18 @@ pub fn Trip.advance(edit self, seconds: F64, wants_brake: Bool) {
   spec was_over = old @is_over() and old @rig.speed >= 0.0
   claim if was_over { @is_over() and identical(@keys, old @keys) }
 
+  // The piano starts to tip only when its balance point is beyond its supports.
+  spec was_tipping = old @rig.pose.stance == :tipping
+  claim was_tipping or @has_cause_for_any_tipping()
+
+  // Time alone takes hold of no board.
+  claim @grip is none or @grip == old @grip
+
   count = (seconds / longest_tick).ceil().to_int_clamped(low: 1)
   tick = Tick.of(seconds / F64(count)) else return
   for _ in 0..count {
     invariant @has_paid_for_mishaps_since(old self)
+    invariant @grip is none or @grip == old @grip
     invariant if was_over {
       @is_over() and identical(@keys, old @keys) and @rig.speed >= 0.0
     }
@@ -181,6 +224,10 @@ pub fn Trip.advance(edit self, seconds: F64, wants_brake: Bool) {
     @brake.advance(tick, wants_brake and @rig.is_rolling())
     if @is_over() { @rig.unload(tick) } else { @roll(tick) }
   }
+}
+
+spec fn Trip.has_cause_for_any_tipping(self) -> Bool {
+  @rig.pose.stance != :tipping or is_beyond(@rig.balance, @rig.pose.end, @rig.boards)
 }
 
 // A broken key stays broken. A door costs five keys, a crash at least three, and nothing else any.
@@ -200,6 +247,25 @@ fn Trip.roll(edit self, seconds: Tick) {
   // A crash is counted exactly when the piano hits the road.
   claim @tally.crashes - old @tally.crashes
     == if @rig.pose.stance == :grounded and old @rig.pose.stance != :grounded { 1 } else { 0 }
+
+  claim @grip is none or @grip == old @grip
+  claim @has_cause_for_any_tipping()
+  claim if @rig.pose.tilt > old @rig.pose.tilt {
+    is_beyond(@rig.balance, @rig.pose.end, @rig.boards)
+  }
+
+  // The balance point goes by the cats, the slope under the piano and its real change in speed.
+  claim identical(
+    @rig.balance,
+    where_weight_falls(
+      old @center_of_mass(),
+      @street.slope_at(old @rig.distance),
+      (@rig.speed - old @rig.speed) / seconds,
+    ),
+  )
+
+  // The movers take the piano's weight off its boards only after a crash.
+  claim if @rig.pose.stance == :carried { old @rig.pose.stance is :grounded | :carried }
 
   if @rig.distance > 0.0 { @tally.seconds += seconds }
   earlier = @rig.pose
