@@ -165,3 +165,52 @@ test "a cat that jumps from the end of a long queue weighs nothing until it land
 
   expect trip.center_of_mass() > 0.0
 }
+
+// Lets a piano crash once, on a street that has no hazards. To drop it on its tail, a drain takes
+// the board that it's teetering on, just as another is fed under its nose.
+fn crashed_on(end: End, seed: Int) -> Trip {
+  var trip = Trip { ..under_way(), rng: random.new(seed) }
+  trip.roll_until(it => it.rig.pose.is_teetering())
+  if end == :back {
+    trip.drains.push(Drain { at: trip.rig.distance + trip.rig.pose.pivot - 0.3 })
+    trip.feed_one()
+  }
+
+  trip.roll_until(it => it.tally.crashes == 1)
+  trip
+}
+
+// Leaves the piano to itself.
+fn Trip.roll_until(edit self, is_done: fn(Trip) -> Bool) {
+  for _ in 0..3000 {
+    if is_done(self) { return }
+    @advance(0.01, false)
+  }
+
+  panic("it didn't happen within thirty seconds")
+}
+
+// The share of the broken keys that are in the upper half of the keyboard, which is at the front.
+fn treble_share(trips: [Trip]) -> F64 {
+  treble = List.filled_by(44, i => 44 + i)
+  in_treble = trips.sum(trip => treble.count(key => not trip.keys.works(key)))
+  F64(in_treble) / F64(trips.sum(trip => trip.keys.broken()))
+}
+
+test "three in four of the keys that a crash breaks are at the end that hit the road" {
+  for (end, share) in [(End.front, 0.75), (:back, 0.25)] {
+    trips = List.filled_by(100, seed => crashed_on(end, seed))
+    expect trips.all(trip => trip.events.has(:crashed(end)))
+    expect (treble_share(trips) - share).abs() < 0.05
+  }
+}
+
+test "three in four of the keys that a door breaks are at the front" {
+  trips = List.filled_by(100, seed => {
+    var trip = Trip { ..under_way(), cars: [Car { at: 2.0 }], rng: random.new(seed) }
+    trip.roll_until(it => it.tally.doors_hit == 1)
+    trip
+  })
+
+  expect (treble_share(trips) - 0.75).abs() < 0.05
+}
