@@ -214,3 +214,48 @@ test "three in four of the keys that a door breaks are at the front" {
 
   expect (treble_share(trips) - 0.75).abs() < 0.05
 }
+
+// Gives the meters a second squared by which the piano suddenly slows when something happens.
+fn Trip.jolt_from(edit self, has_happened: fn(Trip) -> Bool) -> F64 {
+  var before = 0.0
+  while not has_happened(self) {
+    if @tally.crashes > 0 { panic("the piano crashed first") }
+    before = @slowing_in_a_step()
+  }
+
+  @slowing_in_a_step() - before
+}
+
+fn Trip.slowing_in_a_step(edit self) -> F64 {
+  speed = @rig.speed
+  @advance(0.01, false)
+  (speed - @rig.speed) / 0.01
+}
+
+test "a cat jolts the piano harder than a drain does, and a door hardest of all" {
+  var snagged = Trip { ..under_way(), drains: [Drain { at: 2.0 }] }
+  var boarded = Trip { ..under_way(), cats: [Cat(4.0)] }
+  var doored = Trip { ..under_way(), cars: [Car { at: 3.0 }] }
+  expect (snagged.jolt_from(it => not it.drains[0].is_raised) - 4.5).abs() < 0.05
+  expect (boarded.jolt_from(it => it.events.has(:cat_jumped)) - 6.0).abs() < 0.05
+  expect (doored.jolt_from(it => it.tally.doors_hit == 1) - 12.0).abs() < 0.05
+}
+
+test "a cat's jump tips a piano that has little to spare, and the jolt then dies away" {
+  var calm = under_way()
+  calm.roll_until(it => it.rig.boards[0].front() < 0.45)
+  var startled = Trip { ..calm, cats: [Cat(calm.rig.distance + 2.0)] }
+  calm.advance(0.02, false)
+  startled.advance(0.02, false)
+  expect calm.rig.pose.stance == :level and startled.rig.pose.stance == :tipping
+  startled.advance(0.4, false)
+  expect startled.rig.pose.stance == :level and startled.events == [:cat_jumped]
+}
+
+test "a drain that snags a board in the queue doesn't jolt the piano" {
+  var trip = under_way()
+  trip.feed_one()
+  trip.feed_one()
+  trip.drains.push(Drain { at: trip.rig.distance + 3.3 })
+  expect trip.jolt_from(it => not it.drains[0].is_raised).abs() < 0.05
+}
