@@ -259,3 +259,55 @@ test "a drain that snags a board in the queue doesn't jolt the piano" {
   trip.drains.push(Drain { at: trip.rig.distance + 3.3 })
   expect trip.jolt_from(it => not it.drains[0].is_raised).abs() < 0.05
 }
+
+type Move =
+  | grab(BoardId)
+  | feed
+  | drop(offset: i8, lane: i8)
+  | shoo_cat(i8)
+  | shoo_door(i8)
+  | wait(hundredths: u8, wants_brake: Bool)
+  | tend(meters: u8)
+
+fn Trip.play(edit self, move: Move) {
+  match move {
+    :grab(id) => @grab(id)
+    :feed => @release(:at_the_nose)
+    :drop(offset, lane) => @release(:on_the_road(F64(offset) / 4.0, F64(lane) / 4.0))
+    :shoo_cat(i) => @shoo(:cat(i))
+    :shoo_door(i) => @shoo(:door(i))
+    :wait(hundredths, wants_brake) => @advance(F64(hundredths) / 100.0, wants_brake)
+    :tend(meters) => {
+      goal = @rig.distance + F64(meters % 32)
+      @tend_until(it => it.is_over() or it.rig.distance >= goal)
+    }
+  }
+}
+
+// The claims don't cover a panic, and a NaN would satisfy most of them by never tipping the piano.
+test "whatever a player does, nothing gets out of reach, and the trip can still be finished" (
+  route: Route,
+  seed: u16,
+  moves: List<Move>,
+) {
+  var trip = Trip(route, seed)
+  for move in moves {
+    distance = trip.rig.distance
+    trip.play(move)
+    expect trip.rig.distance >= distance and 0.0 <= trip.rig.speed < 6.0
+    expect trip.rig.balance.abs() < 3.0 and trip.center_of_mass().abs() < 0.4
+    for board in trip.rig.boards {
+      if board.place == :loose {
+        expect -4.5 <= board.offset <= 5.1 and 0.0 <= board.lane <= 1.0
+      }
+    }
+  }
+
+  trip.tend_until(it => it.is_over())
+  expect trip.events.count(event => event is :crashed(_)) == trip.tally.crashes
+  expect trip.events.count(event => event is :hit_door(_)) == trip.tally.doors_hit
+  expect trip.events.count(event => event is :key_broke(_)) == trip.keys.broken()
+  expect trip.events.count(event => event is :saved) == trip.tally.saves
+  expect trip.events.count(event => event is :fed) == trip.tally.feeds
+  expect trip.events.count(event => event is :arrived) == if trip.has_arrived() { 1 } else { 0 }
+}
