@@ -31,6 +31,8 @@ test "a drain holds a board still, and then throws it out of line" {
   expect boards[1].offset == 0.75 and boards[1].is_under()
   slip(edit boards, 0.25)
   expect boards[1].place == :loose and boards[0].is_under()
+  drift(edit boards, 0.0, 1.0)
+  expect boards[1].lane.is_near(0.8, 1e-9) and not boards[1].is_wet
 }
 
 test "stray boards end up wet in the gutter, in a row ahead of the broom" {
@@ -50,4 +52,14 @@ test "a board is fed at the nose, unless another is in the way" {
   expect feed_offset(line_of([])) == 1.5
   expect feed_offset(line_of([0.0])) == 1.5
   expect feed_offset(line_of([1.5, 0.0])) == 2.4
+}
+
+test "a board that's dropped lands in view and clear of the piano, and heads for the gutter" {
+  var boards = line_of([0.0, 0.0, 0.0])
+  boards[0].set_down(2.0, 0.5)
+  boards[1].set_down(30.0, -3.0)
+  boards[2].set_down(-30.0, 3.0)
+  expect boards[..3].map(b => (b.offset, b.lane)) == [(2.0, 0.5), (5.0, 0.3), (-4.5, 1.0)]
+  drift(edit boards, 0.0, 1.5)
+  expect boards[..3].map(board => board.is_wet) == [true, false, true]
 }

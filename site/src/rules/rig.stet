@@ -138,6 +138,11 @@ pub fn Rig.advance(edit self, seconds: Tick, conditions: Conditions) {
     (@pose.stance == :level) == every end: End { not is_beyond(@balance, end, @boards) }
   }
 
+  // No board can undo a crash. The piano stays down until it has stopped and been picked up.
+  claim if old @pose.stance == :grounded {
+    @pose.stance == if @speed == 0.0 { :carried } else { :grounded }
+  }
+
   // Rolling never puts a board in the player's hand, so `pull` is the only way to get one.
   claim is_hand_unchanged(old @boards, @boards)
 

@@ -46,7 +46,7 @@ test "a piano with a board only under its nose tips backward" {
 test "a piano with no boards under it drops flat" {
   var rig = rolling_on([])
   rig.advance(0.01, Conditions {})
-  expect rig.pose.stance == :grounded and rig.pose.tilt == 0.0
+  expect rig.pose.stance == :grounded and rig.pose.tilt == 0.0 and rig.pose.end == :front
 }
 
 test "a piano that's tipping backward lands on its tail when a drain takes its last board" {
@@ -114,6 +114,31 @@ test "a piano that's tipping backward rests on its rearmost board, and lifts off
   rig.roll_until(it => it.pose.is_teetering())
   expect rig.pose.end == :back and not rig.pull(0)
   expect rig.boards[1].is_under() and rig.pull(1)
+}
+
+test "a crash frees a snagged board, and a drain catches none while the piano is held up" {
+  var rig = rolling_on([-0.5])
+  rig.roll_until(it => it.pose.stance == :grounded)
+  rig.boards[0].snag_left = 0.2
+  rig.roll_until(it => it.pose.tilt == 0.0)
+  expect rig.snag(rig.distance + rig.boards[0].offset) is none
+  expect rig.boards[0].place == :in_line and rig.boards[0].snag_left == 0.0
+}
+
+test "the movers straighten a piano that arrives on the tilt" {
+  var rig = rolling_on([-1.0, 0.0])
+  rig.roll_until(it => it.pose.is_teetering())
+  for _ in 0..100 { rig.unload(0.01) }
+  expect rig.pose.tilt == 0.0 and rig.speed == 0.0
+}
+
+test "there's about a second between a tip and a crash" {
+  var rig = rolling_on([-1.0, 0.0])
+  rig.roll_until(it => it.pose.stance == :tipping)
+  for _ in 0..90 { rig.advance(0.01, Conditions {}) }
+  expect rig.pose.stance == :tipping
+  for _ in 0..40 { rig.advance(0.01, Conditions {}) }
+  expect rig.pose.stance == :grounded
 }
 
 type Move =

@@ -20,3 +20,11 @@ test "every street has all three hazards, with room between them" (route: Route,
   for i in 1..hazards.size { expect hazards[i].at - hazards[i - 1].at > 7.0 }
   expect hazards.all(hazard => 16.0 <= hazard.at <= route.length - 16.0)
 }
+
+test "the slope that tips the piano is that of the road that's drawn" (route: Route, seed: u16) {
+  street = Street(route, seed)
+  for meter in 0..route.length.to_int_clamped() {
+    step = street.point_at(F64(meter) + 1.0) - street.point_at(F64(meter))
+    expect ((step.y / step.x).atan() - street.slope_at(F64(meter) + 0.5)).abs() < 1e-9
+  }
+}
