@@ -1,4 +1,5 @@
 import ./boards
+import ./cat { Mood, lid_height }
 
 // Moves the rearmost loose board to the nose, if there is one.
 fn Trip.feed_one(edit self) {
@@ -64,7 +65,7 @@ test "catching a teetering piano counts as one close call" {
   while not trip.rig.pose.is_teetering() { trip.advance(0.01, false) }
   trip.feed_one()
   trip.advance(1.0, false)
-  expect trip.tally.saves == 1 and trip.tally.crashes == 0
+  expect trip.tally.saves == 1 and trip.tally.crashes == 0 and trip.events.has(:saved)
 }
 
 // On this street, the piano is leaning backward when a drain takes its last board.
@@ -258,6 +259,61 @@ test "a drain that snags a board in the queue doesn't jolt the piano" {
   trip.feed_one()
   trip.drains.push(Drain { at: trip.rig.distance + 3.3 })
   expect trip.jolt_from(it => not it.drains[0].is_raised).abs() < 0.05
+}
+
+test "a crash on a hill breaks two more keys for each meter a second" {
+  var trip = Trip { ..Trip(:presto, 1), drains: [], cats: [], cars: [] }
+  trip.tend_until(it => it.rig.distance > 10.0)
+  trip.roll_until(it => it.tally.crashes == 1)
+  expect (trip.rig.speed - 4.0).abs() < 0.25 and trip.keys.broken() == 11
+}
+
+test "a trip ends when its last key breaks, and a board that's in hand falls" {
+  var trip = under_way()
+  for _ in 0..86 { _ = trip.keys.break_near(0) }
+  trip.grab(1)
+  expect not trip.is_over() and trip.rig.held() == some(1)
+  trip.roll_until(it => it.tally.crashes == 1)
+  expect trip.is_over() and not trip.has_arrived() and trip.rig.held() is none
+  expect trip.events.count(event => event is :key_broke(_)) == 2
+}
+
+test "the brake slows the piano and throws its weight forward, but is idle until it rolls" {
+  var coasting = under_way(), braked = under_way(), waiting = Trip(:adagio, 1)
+  coasting.advance(0.5, false)
+  braked.advance(0.5, true)
+  waiting.advance(0.5, true)
+  expect braked.rig.speed < coasting.rig.speed and coasting.rig.balance < 0.0 < braked.rig.balance
+  expect waiting.brake.heat == 0.0
+}
+
+test "a trip goes the same way at any frame rate" {
+  var distances = List<F64>()
+  for rate in [10, 60, 144, 500] {
+    var trip = under_way()
+    for _ in 0..4 * rate { trip.advance(1.0 / F64(rate), false) }
+    expect (trip.tally.seconds - under_way().tally.seconds).is_near(4.0, 1e-9)
+    distances.push(trip.rig.distance)
+  }
+
+  expect distances.all(distance => (distance - distances[0]).abs() < 0.02)
+}
+
+test "a cat on the lid moves the center of mass a quarter of the way to it" (mood: Mood) {
+  cat = Cat { home: 0.0, at: 11.0, mood, height: lid_height }
+  expect cat.pull_on(10.0) == if mood == :riding { 0.25 } else { 0.0 }
+  expect cat.pull_on(11.5) == if mood == :riding { -0.125 } else { 0.0 }
+}
+
+test "a cat that's shooed jumps down, and runs back up the sidewalk" {
+  var trip = Trip { ..under_way(), cats: [Cat(13.0)] }
+  trip.tend_until(it => it.center_of_mass() > 0.0)
+  at = trip.cats[0].at
+  trip.shoo(:cat(0))
+  expect trip.events.last() == some(:shooed(:cat(0)))
+  trip.advance(1.0, false)
+  expect trip.cats[0].height == 0.0 and trip.cats[0].at < at - 3.0
+  expect trip.cats[0].lane.is_near(-1.15, 1e-9)
 }
 
 type Move =
