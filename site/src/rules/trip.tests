@@ -316,6 +316,18 @@ test "a cat that's shooed jumps down, and runs back up the sidewalk" {
   expect trip.cats[0].lane.is_near(-1.15, 1e-9)
 }
 
+test "boards that are leapfrogged out of view come back, even if the piano crashes first" {
+  var trip = under_way()
+  for turn in 0..20 {
+    trip.grab(1 + turn % 2)
+    trip.release(:at_the_nose)
+  }
+
+  expect trip.rig.boards[2].offset > 15.0
+  trip.roll_until(it => it.rig.boards.all(board => board.offset < 5.0))
+  expect trip.tally.crashes == 1
+}
+
 type Move =
   | grab(BoardId)
   | feed
@@ -341,7 +353,7 @@ fn Trip.play(edit self, move: Move) {
 }
 
 // The claims don't cover a panic, and a NaN would satisfy most of them by never tipping the piano.
-test "whatever a player does, nothing gets out of reach, and the trip can still be finished" (
+test "whatever a player does, no board is left behind, and the trip can still be finished" (
   route: Route,
   seed: u16,
   moves: List<Move>,
@@ -353,9 +365,16 @@ test "whatever a player does, nothing gets out of reach, and the trip can still 
     expect trip.rig.distance >= distance and 0.0 <= trip.rig.speed < 6.0
     expect trip.rig.balance.abs() < 3.0 and trip.center_of_mass().abs() < 0.4
     for board in trip.rig.boards {
-      if board.place == :loose {
-        expect -4.5 <= board.offset <= 5.1 and 0.0 <= board.lane <= 1.0
-      }
+      if board.place != :loose { continue }
+      expect board.offset >= -4.5 and 0.0 <= board.lane <= 1.0
+
+      // Only a drain that catches the head of a long queue can leave a board farther ahead.
+      expect board.offset <= 5.0 or trip.drains.any(drain => not drain.is_raised)
+    }
+
+    // No cat is ever run over.
+    for cat in trip.cats {
+      if cat.mood is :strolling | :sitting { expect cat.at > trip.rig.distance + 1.5 }
     }
   }
 
