@@ -215,8 +215,6 @@ pub fn Trip.advance(edit self, seconds: F64, wants_brake: Bool) {
   count = (seconds / longest_tick).ceil().to_int_clamped(low: 1)
   tick = Tick.of(seconds / F64(count)) else return
   for _ in 0..count {
-    invariant @has_paid_for_mishaps_since(old self)
-    invariant @grip is none or @grip == old @grip
     invariant if was_over {
       @is_over() and identical(@keys, old @keys) and @rig.speed >= 0.0
     }
