@@ -127,6 +127,10 @@ pub fn Trip.grab(edit self, id: BoardId) {
 }
 
 fn Trip.tug(edit self) {
+  claim every end: End {
+    if is_beyond(@rig.balance, end, old @rig.boards) { is_beyond(@rig.balance, end, @rig.boards) }
+  }
+
   if @grip is some(id) and @rig.pull(id) { @events.push(:pulled) }
 }
 
@@ -139,6 +143,13 @@ pub fn Trip.release(edit self, drop: Drop) {
   }
 
   claim identical(@keys, old @keys) and identical(@rig.pose, old @rig.pose)
+
+  // A board that's dropped on the road holds nothing up.
+  claim if drop is not :at_the_nose {
+    every end: End {
+      is_beyond(@rig.balance, end, @rig.boards) == is_beyond(@rig.balance, end, old @rig.boards)
+    }
+  }
 
   @grip = none
   if @rig.held() is none { return }
@@ -187,6 +198,7 @@ pub fn Trip.nuisances(self) -> List<Nuisance> {
 pub fn Trip.shoo(edit self, nuisance: Nuisance) {
   claim identical(self, Trip { ..old self, cats: @cats, cars: @cars, events: @events })
   claim not @is_bothered_by(nuisance)
+  claim if old @is_bothered_by(nuisance) and nuisance is :door(i) { @cars[i].door == :slammed }
   claim if not old @is_bothered_by(nuisance) { identical(self, old self) }
 
   if not @nuisances().has(nuisance) { return }
@@ -200,6 +212,7 @@ pub fn Trip.shoo(edit self, nuisance: Nuisance) {
 
 pub fn Trip.advance(edit self, seconds: F64, wants_brake: Bool) {
   claim @has_paid_for_mishaps_since(old self)
+  claim stay_slammed(old @cars, @cars)
 
   // The count is final once the trip is over. The test of the speed only rules out NaN.
   spec was_over = old @is_over() and old @rig.speed >= 0.0
@@ -224,6 +237,12 @@ pub fn Trip.advance(edit self, seconds: F64, wants_brake: Bool) {
   }
 }
 
+spec fn stay_slammed(earlier: [Car], later: [Car]) -> Bool {
+  later.size == earlier.size and every i, car in earlier {
+    if car.door == :slammed { later[i].door == :slammed }
+  }
+}
+
 spec fn Trip.has_cause_for_any_tipping(self) -> Bool {
   @rig.pose.stance != :tipping or is_beyond(@rig.balance, @rig.pose.end, @rig.boards)
 }
@@ -241,6 +260,7 @@ spec fn Trip.has_paid_for_mishaps_since(self, earlier: Trip) -> Bool {
 
 fn Trip.roll(edit self, seconds: Tick) {
   claim @has_paid_for_mishaps_since(old self)
+  claim stay_slammed(old @cars, @cars)
 
   // A crash is counted exactly when the piano hits the road.
   claim @tally.crashes - old @tally.crashes
@@ -262,8 +282,9 @@ fn Trip.roll(edit self, seconds: Tick) {
     ),
   )
 
-  // The movers take the piano's weight off its boards only after a crash.
+  // The movers take the piano's weight off its boards only after a crash, once it has stopped.
   claim if @rig.pose.stance == :carried { old @rig.pose.stance is :grounded | :carried }
+  claim if old @rig.pose.stance == :grounded and @rig.speed != 0.0 { @rig.pose.stance == :grounded }
 
   if @rig.distance > 0.0 { @tally.seconds += seconds }
   earlier = @rig.pose
@@ -317,6 +338,11 @@ fn Trip.break_keys(edit self, count: Size, end: End) {
 }
 
 fn Trip.cross_drains(edit self) {
+  // A snag moves no support until the next step.
+  claim every end: End {
+    is_beyond(@rig.balance, end, @rig.boards) == is_beyond(@rig.balance, end, old @rig.boards)
+  }
+
   for edit drain in @drains {
     if not drain.is_raised { continue }
     id = @rig.snag(drain.at) else continue
@@ -328,10 +354,9 @@ fn Trip.cross_drains(edit self) {
 
 fn Trip.pass_cars(edit self, seconds: F64) {
   claim @has_paid_for_mishaps_since(old self) and @tally.crashes == old @tally.crashes
+  claim stay_slammed(old @cars, @cars)
 
   for i in 0..@cars.size {
-    invariant @has_paid_for_mishaps_since(old self) and @tally.crashes == old @tally.crashes
-
     if not @cars[i].advance(seconds, @rig.distance + nose) { continue }
     @rig.jolt(door_jolt)
     @tally.doors_hit += 1
