@@ -30,17 +30,37 @@ A trip ends at the hall, or when the last key breaks. Each of the three routes i
 
 ## The rules that it keeps
 
-They're all in site/src/rules, which knows nothing about the page.
+They're all in site/src/rules, which knows nothing about the page. The claims take "support", "beyond", "balance point" and "bears weight" from rulebook.stet, which shares no function or constant with the code. So to change one of those on purpose, change it in both.
 
-**The piano starts to tip only when its balance point, allowing for acceleration, passes beyond its supports.** It's proved that the tilt grows only while that point is past every board under the piano, or off the piano's base. It's also proved that a level piano stays level for exactly as long as the point is over its supports, and that the point is worked out from the change in speed that really happened. The formula for the point, the cat's share in it, and which boards count as under the piano are only tested.
+**The piano starts to tip only when its balance point, allowing for acceleration, passes beyond its supports.**
 
-**A board bearing weight can't be pulled out.** It's proved that a pull succeeds exactly when the board bears no weight and the hand is empty, that every board under a level piano bears weight, and that no other move of the piano or the boards puts one in the hand. Which boards a tilted piano still rests on is only tested. The rule is about the player: a drain can still knock a loaded board out.
+- Proved: the piano starts to tip, and its tilt grows, only while that point is past every board under it, or off its base. Until the trip ends, a level piano stays level for exactly as long as the point is over its supports.
+- Proved: the point is the rulebook's, for the slope under the piano, its center of mass and the change in speed that really happened. The boards that count as supports are the rulebook's too, and the span that's given to the bar covers exactly the points at which the piano can balance.
+- Proved: a rolling piano always rests on a board. One that has crashed stays down until it has stopped, or the trip ends.
+- Only tested: that the formula is good physics, that the slope is that of the road that's drawn, the cat's share of the weight, the jolts and the brake, and how fast the piano falls.
 
-**There are always five boards.** They're an array of five, so the compiler sees to that, and it's proved that at most one is in hand. That stray boards end up within reach, and that all five are drawn, is only tested.
+**A board bearing weight can't be pulled out.**
 
-**Working and broken keys add up to eighty-eight.** That's proved, and so is that breaking a key changes that key alone. How many keys each mishap breaks is only tested.
+- Proved: a pull succeeds exactly when the board bears no weight and the hand is empty. No other move puts a board in hand, and it's always the one that the player took hold of.
+- Proved: every board under the piano bears weight, unless the movers have lifted it, or it has tipped far enough to show daylight over that board. No pull takes any support from a piano that's level or coming back to level, or the edge that a tipping one turns on.
+- Only tested: that a board which is tugged while it's stuck comes away once it's free.
+- The rule is about the player: a drain can still knock a loaded board out.
 
-The streets, the hazards, the controls and the figures on the page are tested and not proved. The page tests play a whole trip, and read the boards, the bar, the plumb bob and the keys back from the canvas. No test listens to the sound.
+**There are always five boards.**
+
+- They're an array of five, so the compiler sees to that.
+- Proved: at most one is in hand. Letting go empties the hand and moves no other board, and the board joins the line exactly when it's let go at the nose.
+- Only tested: where it lands, that stray boards end up within reach, and that all five are drawn.
+
+**Working and broken keys add up to eighty-eight.**
+
+- Proved: they do, a trip starts with all of them working, and breaking a key changes that key alone.
+- Proved: a broken key stays broken for the whole trip, and keys break only when the piano hits the road or tears off a door. While there are keys to lose, a door alone costs five and a crash at least three. A door that's been slammed is never hit, and the count is final once the trip is over.
+- Only tested: how many more keys a fast crash breaks, and that about three in four are at the end that's hit.
+
+**Where the proofs stop.** They reach as far as the five calls by which the page changes a trip: `grab`, `release`, `shoo`, `advance` and `take_events`. A sixth would need its own claim about the keys. They say nothing of a call that panics, and the tilt's range is checked at run time. They don't rule out a NaN either, and the final count is proved only if the speed isn't one, or negative. Trips with generated moves test that none of that happens.
+
+The streets, the cats, the drains, the controls and everything that the page shows are tested and not proved. The page tests play a whole trip, and read the boards, the bar, the plumb bob and the keys back from the canvas. No test listens to the sound, or follows a door's swing or the arc of a cat's leap.
 
 ## The code
 
