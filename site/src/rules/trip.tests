@@ -328,6 +328,19 @@ test "boards that are leapfrogged out of view come back, even if the piano crash
   expect trip.tally.crashes == 1
 }
 
+test "a board that's fed saves a teetering piano, even if the queue was shuffled earlier" {
+  var trip = under_way()
+  for turn in 0..7 {
+    trip.grab(1 + turn % 2)
+    trip.release(:at_the_nose)
+  }
+
+  trip.roll_until(it => it.rig.pose.is_teetering())
+  trip.feed_one()
+  trip.advance(1.0, false)
+  expect trip.tally.crashes == 0 and trip.tally.saves == 1
+}
+
 type Move =
   | grab(BoardId)
   | feed
