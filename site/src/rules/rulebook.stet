@@ -26,6 +26,11 @@ pub spec fn is_beyond(point: F64, end: End, boards: Boards) -> Bool {
   }
 }
 
+// The supports reach to within half a meter of the piano's nose.
+pub spec fn is_nose_supported(boards: Boards) -> Bool {
+  any board in boards { is_support(board) and front_of(board) >= 1.0 }
+}
+
 // The balance point. The center of mass is 1.1 meters up, and is pulled into the road by part of
 // gravity, and along it by the rest of gravity less the piano's acceleration.
 pub spec fn where_weight_falls(center: F64, slope: F64, acceleration: F64) -> F64 {

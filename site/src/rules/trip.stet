@@ -8,7 +8,9 @@ import ./cat { Cat, Oncoming }
 import ./keys { Key, Keys, key_count }
 import ./pose { Pose, Tick }
 import ./rig { Conditions, Rig }
-import ./rulebook { is_beyond, is_loaded, only_the_held_board_moved, where_weight_falls }
+import ./rulebook {
+  is_beyond, is_loaded, is_nose_supported, only_the_held_board_moved, where_weight_falls,
+}
 import ./street { HazardKind, Route, Street, front_door_of, lot_at }
 
 const longest_tick = 0.01
@@ -143,6 +145,9 @@ pub fn Trip.release(edit self, drop: Drop) {
   }
 
   claim identical(@keys, old @keys) and identical(@rig.pose, old @rig.pose)
+
+  // Feeding a board always leaves one under the leading edge.
+  claim if drop is :at_the_nose and old @rig.held() is not none { is_nose_supported(@rig.boards) }
 
   // A board that's dropped on the road holds nothing up.
   claim if drop is not :at_the_nose {

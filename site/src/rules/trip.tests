@@ -1,4 +1,4 @@
-import ./boards
+import ./boards { Board }
 import ./cat { Mood, lid_height }
 
 // Moves the rearmost loose board to the nose, if there is one.
@@ -341,6 +341,19 @@ test "a board that's fed saves a teetering piano, even if the queue was shuffled
   expect trip.tally.crashes == 0 and trip.tally.saves == 1
 }
 
+// The narrowest window shows the road from the broom to six meters ahead.
+fn is_in_view(board: Board) -> Bool { -4.5 <= board.offset <= 6.0 and 0.0 <= board.lane <= 1.0 }
+
+test "in whatever order the boards are fed, they all stay in view" (turns: List<(BoardId, u8)>) {
+  var trip = under_way()
+  for (id, hundredths) in turns {
+    trip.grab(id)
+    trip.release(:at_the_nose)
+    expect trip.rig.boards.all(is_in_view)
+    trip.advance(F64(hundredths % 32) / 100.0, false)
+  }
+}
+
 type Move =
   | grab(BoardId)
   | feed
@@ -377,13 +390,7 @@ test "whatever a player does, no board is left behind, and the trip can still be
     trip.play(move)
     expect trip.rig.distance >= distance and 0.0 <= trip.rig.speed < 6.0
     expect trip.rig.balance.abs() < 3.0 and trip.center_of_mass().abs() < 0.4
-    for board in trip.rig.boards {
-      if board.place != :loose { continue }
-      expect board.offset >= -4.5 and 0.0 <= board.lane <= 1.0
-
-      // Only a drain that catches the head of a long queue can leave a board farther ahead.
-      expect board.offset <= 5.0 or trip.drains.any(drain => not drain.is_raised)
-    }
+    for board in trip.rig.boards { expect is_in_view(board) }
 
     // No cat is ever run over.
     for cat in trip.cats {
