@@ -1,6 +1,6 @@
 // The five skateboards, and how they slip, snag and veer.
 import ./point { approach }
-import ./rulebook { is_hand_unchanged, is_support }
+import ./rulebook { is_hand_unchanged, is_nose_supported, is_support }
 
 pub const board_count = 5
 pub const board_length = 0.84
@@ -74,8 +74,21 @@ pub fn from_the_back(boards: Boards, place: Place) -> List<BoardId> {
   ids.sorted_by(id => boards[id].offset)
 }
 
-// The next board goes half under the nose, or joins the queue if that place is taken.
+// The next board goes half under the nose, or in the queue's first opening if that place is taken.
+// Half a board's length is opening enough, since `slip` spaces the line out again.
 pub fn feed_offset(boards: Boards) -> F64 {
+  claim result == nose or is_nose_supported(boards)
+
+  var offset = nose
+  for id in from_the_back(boards, :in_line) {
+    if boards[id].back() < offset { offset = max(offset, boards[id].offset + spacing) }
+  }
+
+  offset
+}
+
+// This is the first offset that's clear of both the piano and its whole queue.
+pub fn head_of_line(boards: Boards) -> F64 {
   foremost = from_the_back(boards, :in_line).last() else return nose
   max(nose, boards[foremost].offset + spacing)
 }

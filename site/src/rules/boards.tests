@@ -54,6 +54,15 @@ test "a board is fed at the nose, unless another is in the way" {
   expect feed_offset(line_of([1.5, 0.0])) == 2.4
 }
 
+test "a board is fed into the first gap in the queue, and the line makes room for it" {
+  expect feed_offset(line_of([0.0, 4.0])) == 1.5
+  expect feed_offset(line_of([1.5, 3.3])) == 2.4
+  expect feed_offset(line_of([1.5, 2.6])) == 3.5
+  var boards = line_of([1.5, feed_offset(line_of([1.5, 3.0])), 3.0])
+  slip(edit boards, 0.0)
+  expect boards[1].offset.is_near(2.1, 1e-9) and boards[0].offset.is_near(1.2, 1e-9)
+}
+
 test "a board that's dropped lands in view and clear of the piano, and heads for the gutter" {
   var boards = line_of([0.0, 0.0, 0.0])
   boards[0].set_down(2.0, 0.5)

@@ -1,7 +1,7 @@
 // One trip down one street. This is the whole game, apart from how it looks and sounds.
 import random { Rng }
 import ./balance { End }
-import ./boards { BoardId, feed_offset, nose }
+import ./boards { BoardId, head_of_line, nose }
 import ./brake { Brake }
 import ./car { Car }
 import ./cat { Cat, Oncoming }
@@ -372,7 +372,7 @@ fn Trip.pass_cars(edit self, seconds: F64) {
 
 // The jolt comes from the mover, who hauls on the rope at the sight of a cat in the air.
 fn Trip.meet_cats(edit self, seconds: F64) {
-  edge = @rig.distance + feed_offset(@rig.boards)
+  edge = @rig.distance + head_of_line(@rig.boards)
   piano = Oncoming { middle: @rig.distance, edge, speed: @rig.speed }
   for i in 0..@cats.size {
     if not @cats[i].advance(seconds, piano) { continue }

@@ -316,16 +316,14 @@ test "a cat that's shooed jumps down, and runs back up the sidewalk" {
   expect trip.cats[0].lane.is_near(-1.15, 1e-9)
 }
 
-test "boards that are leapfrogged out of view come back, even if the piano crashes first" {
+test "a cat jumps clear of the foremost board, even if the queue has a gap" {
   var trip = under_way()
-  for turn in 0..20 {
-    trip.grab(1 + turn % 2)
-    trip.release(:at_the_nose)
-  }
-
-  expect trip.rig.boards[2].offset > 15.0
-  trip.roll_until(it => it.rig.boards.all(board => board.offset < 5.0))
-  expect trip.tally.crashes == 1
+  trip.feed_one()
+  trip.feed_one()
+  trip.grab(1)
+  trip.cats.push(Cat(trip.rig.distance + trip.rig.boards[2].front() + 1.0))
+  trip.advance(0.01, false)
+  expect trip.rig.held() == some(1) and trip.cats[0].mood == :riding
 }
 
 test "a board that's fed saves a teetering piano, even if the queue was shuffled earlier" {
