@@ -1,4 +1,5 @@
 import ./rules/boards { from_the_back }
+import ./rules/street { Route }
 
 // How far above the road the lower corner of the piano's base is drawn.
 fn Motion.low_corner(self, trip: Trip) -> F64 {
@@ -29,4 +30,12 @@ fn landings(take trip: Trip, pace: Int) -> List<F64> {
 test "a leaning piano that loses its last board to a drain is seen to hit the road" {
   heights = landings(Trip(:adagio, 30), 260)
   expect heights.last() is some(height) and height.abs() < 0.03
+}
+
+test "however it crashes, the piano's low corner is drawn on the road" (
+  route: Route,
+  seed: u16,
+  delay: u8,
+) {
+  for height in landings(Trip(route, seed), 200 + Int(delay)) { expect height.abs() < 0.03 }
 }
