@@ -1,7 +1,7 @@
 // In the rules, a board changes place at once, and so does a piano that's picked up. This lets the
 // picture glide after them.
 import ./layout { beside_piano, board_spot }
-import ./rules/boards { board_count, board_height }
+import ./rules/boards { board_count }
 import ./rules/point { Point, approach }
 import ./rules/trip { Trip }
 
@@ -33,7 +33,7 @@ pub fn Motion.advance(edit self, seconds: F64, trip: Trip, hand: Point?) {
   pose = trip.rig.pose
   height = match pose.stance {
     :carried => carrying_height
-    :grounded if pose.tilt == 0.0 => -board_height
+    :grounded => -pose.clearance()
     else => 0.0
   }
 

@@ -35,6 +35,12 @@ pub fn Pose.angle(self) -> F64 {
   if @end == :front { @tilt } else { -@tilt }
 }
 
+// How far the low corner is above the road, while the pivot is at the height of a board.
+pub fn Pose.clearance(self) -> F64 {
+  corner = if @end == :front { nose } else { tail }
+  board_height - (corner - @pivot).abs() * @tilt.sin()
+}
+
 pub fn Pose.is_teetering(self) -> Bool { @stance == :tipping and @tilt >= daylight_tilt }
 
 // A board under the piano bears weight, unless the piano has been lifted or has tipped off it.
@@ -103,9 +109,8 @@ fn Pose.straighten(edit self, seconds: Tick) {
 fn Pose.fall(edit self, seconds: Tick, balance: F64, span: Span) {
   require @stance == :tipping
 
-  (pivot, corner) = if @end == :front { (span.front, nose) } else { (span.back, tail) }
-  @pivot = pivot
-  @spin = min(@spin + (0.16 + 0.5 * (balance - pivot).abs()) * seconds, fastest_spin)
+  @pivot = if @end == :front { span.front } else { span.back }
+  @spin = min(@spin + (0.16 + 0.5 * (balance - @pivot).abs()) * seconds, fastest_spin)
   @tilt = min(@tilt + @spin * seconds, steepest_tilt)
-  if (corner - pivot).abs() * @tilt.sin() >= board_height { @stance = :grounded }
+  if @clearance() <= 0.0 { @stance = :grounded }
 }
