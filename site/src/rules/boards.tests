@@ -48,6 +48,13 @@ test "stray boards end up wet in the gutter, in a row ahead of the broom" {
   }
 }
 
+test "a fourth board that slips out stays behind the piano until it has veered aside" {
+  var boards = line_of([-1.9, 1.0])
+  slip(edit boards, 0.1)
+  for _ in 0..20 { drift(edit boards, 0.02, 0.01) }
+  expect boards[0].lane < 0.1 and boards[0].front() <= -1.5
+}
+
 test "a board is fed at the nose, unless another is in the way" {
   expect feed_offset(line_of([])) == 1.5
   expect feed_offset(line_of([0.0])) == 1.5
