@@ -171,3 +171,19 @@ test "whatever is done, a tipping piano rests on a board that can't be pulled" (
     expect pivot is some(id) and not rig.pull(id)
   }
 }
+
+test "in the lane of a rolling piano, boards only ever fall behind" (moves: List<Move>) {
+  var rig = rolling_on([-0.9, 0.0, 1.5])
+  for move in moves {
+    rig.play(move)
+    for _ in 0..20 {
+      earlier = copy rig
+      rig.advance(0.01, Conditions {})
+      for id, board in rig.boards {
+        if earlier.is_rolling() and board.lane < 0.3 {
+          expect board.offset <= earlier.boards[id].offset
+        }
+      }
+    }
+  }
+}
