@@ -20,6 +20,9 @@ const farthest_drop = 5.0
 // A lane is a place across the road. The piano rides in lane 0, and this is the gutter.
 pub const gutter = 1.0
 
+// From this lane on, a board is clear of the piano.
+const clear_lane = 0.3
+
 // Boards that have bumped into each other are this far apart, middle to middle.
 const spacing = 0.9
 
@@ -150,11 +153,13 @@ pub fn drift(edit boards: Boards, travel: F64, seconds: F64) {
     board.lane = min(board.lane + board.veer * seconds, gutter)
     if board.lane >= gutter { board.is_wet = true }
 
+    // The broom's row reaches alongside the piano, so a board is only swept forward once it's
+    // clear.
     rearmost = broom + spacing * (F64(rank) + 0.5)
-    board.offset = if board.offset < rearmost {
-      approach(board.offset, rearmost, 6.0 * seconds)
-    } else {
-      approach(board.offset, rearmost, (0.3 + 0.4 * board.lane) * travel)
+    if board.offset >= rearmost {
+      board.offset = approach(board.offset, rearmost, (0.3 + 0.4 * board.lane) * travel)
+    } else if board.lane >= clear_lane {
+      board.offset = approach(board.offset, rearmost, 6.0 * seconds)
     }
   }
 }
@@ -163,6 +168,6 @@ pub fn drift(edit boards: Boards, travel: F64, seconds: F64) {
 pub fn Board.set_down(edit self, offset: F64, lane: F64) {
   @place = :loose
   @offset = offset.clamp(broom, farthest_drop)
-  @lane = lane.clamp(0.3, gutter)
+  @lane = lane.clamp(clear_lane, gutter)
   @veer = gentle_veer
 }
