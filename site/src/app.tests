@@ -81,6 +81,14 @@ test "a pause stops the piano, and ends a drag and the brake" {
   expect tab.attribute("Brake", "aria-pressed") == "false"
 }
 
+test "holding Escape pauses the game, and leaves it paused" {
+  tab = start_game()
+  tab.key_down("escape")
+  tab.key_repeat("escape")
+  tab.key_up("escape")
+  expect tab.is_visible("Intermission")
+}
+
 test "leaving the tab pauses the game" {
   tab = start_game()
   tab.hide()
