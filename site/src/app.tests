@@ -89,6 +89,35 @@ test "holding Escape pauses the game, and leaves it paused" {
   expect tab.is_visible("Intermission")
 }
 
+test "a key that's held down never goes on to open or close a menu" {
+  set_time_limit(2m)
+  (tab, key) = (start_game(), each("escape", "space", "enter"))
+  tab.key_down(key)
+  if tab.is_visible("Intermission") { tab.click("Resume") }
+  for button in ["Pause", "Resume", "Pause", "Menu"] {
+    tab.click(button)
+    menu = tab.texts(css("h1, h2"))
+    tab.key_repeat(key)
+    expect tab.texts(css("h1, h2")) == menu
+  }
+
+  tab.key_up(key)
+  expect tab.texts(css("h1, h2")) == ["Piano on Skateboards"]
+}
+
+test "letting go of the brake or a board after a pause doesn't end the pause" {
+  tab = start_game()
+  tab.key_down("space")
+  point(tab, 177.0, 348.0)
+  tab.pointer_down()
+  tab.press("escape")
+  tab.pointer_up()
+  expect tab.is_visible("Intermission")
+  tab.key_repeat("space")
+  tab.key_up("space")
+  expect tab.is_visible("Intermission")
+}
+
 test "leaving the tab pauses the game" {
   tab = start_game()
   tab.hide()
