@@ -73,7 +73,14 @@ fn let_go() {
 
 pub fn set_brake(is_on: Bool) { @wants_brake = is_on }
 
+// A key that's still down when a menu opens or closes would otherwise press whatever has the focus
+// next. Keys don't bubble out of a dialog, so each one has to call this itself.
+pub fn ignore_held_key(event: KeyEvent) {
+  if event.repeat and event.key is "Escape" | "Enter" | " " { event.prevent_default() }
+}
+
 pub fn key_down(event: KeyEvent) {
+  ignore_held_key(event)
   if game.phase != :playing { return }
   chosen = @listener.press(event, commands) else return
   match chosen {
@@ -83,7 +90,7 @@ pub fn key_down(event: KeyEvent) {
       game.shoo(first)
     }
     :brake => @wants_brake = true
-    :pause => game.pause()
+    :pause => if not event.repeat { game.pause() }
   }
 }
 

@@ -56,7 +56,12 @@ view RouteButton(route: Route) {
 }
 
 pub view PauseMenu() {
-  <dialog.Dialog class="pause" aria-label="Paused" on.close={game.resume()}>
+  <dialog.Dialog
+    class="pause"
+    aria-label="Paused"
+    on.close={game.resume()}
+    on.keydown={controls.ignore_held_key(event)}
+  >
     <h2>"Intermission"</h2>
     <p>
       "The plumb line is the piano's balance point. Keep it over the bar that's under the boards. "

@@ -2,6 +2,7 @@
 import widgets/dialog
 import widgets/toasts
 import ./address
+import ./controls
 import ./game
 import ./keyboard { Keyboard }
 import ./rules/keys { Key, key_count }
@@ -20,7 +21,12 @@ table verdict(working: Int) -> Str {
 pub view Results() {
   live street = game.current_address()
 
-  <dialog.AlertDialog class="results" aria-label="The count" on.close={game.show_title()}>
+  <dialog.AlertDialog
+    class="results"
+    aria-label="The count"
+    on.close={game.show_title()}
+    on.keydown={controls.ignore_held_key(event)}
+  >
     <p class="docket">"{@street.route.title}, No. {@street.seed}"</p>
     <Count/>
     <Tally/>

@@ -7,7 +7,13 @@ test "a player who never drops the piano, but ignores both car doors, arrives wi
   set_time_limit(5m)
   tab = start_game()
   tab.store(:local, "piano-on-skateboards", `{"best":{"adagio":60,"presto":85}}`)
+  tab.key_down("escape")
+  tab.click("Resume")
   finish_trip(tab, 500ms)
+
+  // Keys that were meant for the trip don't dismiss the count.
+  tab.key_repeat("escape")
+  tab.key_up("escape")
   tab.press("space")
   expect tab.is_visible("Counting…")
   wait(3s)
