@@ -106,3 +106,13 @@ test "the up arrow slams a door" {
   tab.press("up")
   expect advice(tab) == rolling
 }
+
+test "Space keeps braking after the Brake button is let go" {
+  tab = start_game()
+  feed_by_keyboard(tab)
+  wait(1.5s)
+  tab.key_down("space")
+  tab.click("Brake")
+  wait(200ms)
+  expect tab.attribute("Brake", "aria-pressed") == "true"
+}
