@@ -7,6 +7,9 @@ import ./rules/point { Point }
 // The pointer that has hold of a board. Another finger can shoo, but can't take a second board.
 data Drag { pointer: Int, pixel: Point }
 
+// Something that can hold the brake on. Several may at once.
+pub type BrakeHolder = space_bar | pointer(Int)
+
 pub type Action = snatch | feed | shoo | brake | pause
 
 pub const commands: List<Command<Action>> = [
@@ -19,7 +22,9 @@ pub const commands: List<Command<Action>> = [
 
 var drag: Drag? = none
 var listener = shortcuts.Listener()
-pub var wants_brake = false
+var brake_holders = Set<BrakeHolder>()
+
+pub live wants_brake = @brake_holders.size > 0
 
 // Where the player's hand is in the scene.
 pub live hand: Point? = @drag.map(drag => game.camera.to_scene(drag.pixel))
@@ -68,10 +73,12 @@ pub fn cancel(event: PointerEvent) {
 fn let_go() {
   if @hand is some(hand) { game.release(layout.road_under(game.trip, hand)) }
   @drag = none
-  @wants_brake = false
+  @brake_holders.clear()
 }
 
-pub fn set_brake(is_on: Bool) { @wants_brake = is_on }
+pub fn hold_brake(holder: BrakeHolder) { @brake_holders.add(holder) }
+
+pub fn release_brake(holder: BrakeHolder) { @brake_holders.swap_remove(holder) }
 
 // A key that's still down when a menu opens or closes would otherwise press whatever has the focus
 // next. Keys don't bubble out of a dialog, so each one has to call this itself.
@@ -89,15 +96,15 @@ pub fn key_down(event: KeyEvent) {
     :shoo => if not event.repeat and game.trip.nuisances().first() is some(first) {
       game.shoo(first)
     }
-    :brake => @wants_brake = true
+    :brake => hold_brake(:space_bar)
     :pause => if not event.repeat { game.pause() }
   }
 }
 
 pub fn key_up(event: KeyEvent) {
-  if event.key != " " or not @wants_brake { return }
+  if event.key != " " or not @brake_holders.has(:space_bar) { return }
 
   // Otherwise, this would also press whichever button has the focus.
   event.prevent_default()
-  @wants_brake = false
+  release_brake(:space_bar)
 }

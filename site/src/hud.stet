@@ -56,11 +56,11 @@ view BrakeButton() {
   <button
     class="brake"
     aria-pressed={@brake.is_on}
-    on.pointerdown={if event.button == 0 { controls.set_brake(true) }}
+    on.pointerdown={if event.button == 0 { controls.hold_brake(:pointer(event.id)) }}
     on.contextmenu={event.prevent_default()}
     on.pointermove={}
-    on.pointerup={controls.set_brake(false)}
-    on.pointercancel={controls.set_brake(false)}
+    on.pointerup={controls.release_brake(:pointer(event.id))}
+    on.pointercancel={controls.release_brake(:pointer(event.id))}
   >
     if @brake.is_overheated { "Too hot!" } else { "Brake" }
     <span class="heat"><span style.width="{100.0 * @brake.heat}%"></span></span>
