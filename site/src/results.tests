@@ -39,6 +39,11 @@ test "a player who never drops the piano, but ignores both car doors, arrives wi
     expect is_red == (tab.count(css(".keyboard > .broken:nth-child({key + 1})")) == 1)
   }
 
+  // Tab reaches the keys, at middle C, which is the 40th.
+  tab.press("tab")
+  tab.press("enter")
+  expect tab.count(css(".keyboard > .pressed:nth-child(40)")) == 1
+
   // The recital opens on D6, which is the 66th key.
   tab.click("hear the recital")
   expect tab.count(css(".keyboard > .pressed:nth-child(66)")) == 1
