@@ -1,7 +1,32 @@
-import test_tabs { css, wait }
+import test_tabs { BrowserTab, css, wait }
 import ./playing { color, finish_trip, start_game }
 
 with test_tabs
+
+fn is_pressed(tab: BrowserTab, number: Int) -> Bool {
+  tab.count(css(".keyboard > .pressed:nth-child({number})")) == 1
+}
+
+// The arrows play each key and say whether it works. They stop at the ends, and go on from a click.
+fn try_every_key(tab: BrowserTab) {
+  tab.press("home")
+  tab.press("left")
+  for number in 1..=88 {
+    is_broken = tab.count(css(".keyboard > .broken:nth-child({number})")) == 1
+    expect is_pressed(tab, number)
+    expect tab.attribute("Piano keys", "aria-valuetext")
+      == "Key {number}, {if is_broken { "broken" } else { "working" }}"
+    tab.press("right")
+  }
+
+  expect is_pressed(tab, 88)
+  tab.click(css(".keyboard > :nth-child(5)"))
+  expect is_pressed(tab, 5)
+  tab.press("left")
+  expect is_pressed(tab, 4)
+  tab.press("end")
+  expect is_pressed(tab, 88)
+}
 
 test "a player who never drops the piano, but ignores both car doors, arrives with 78 keys" {
   set_time_limit(5m)
@@ -42,11 +67,12 @@ test "a player who never drops the piano, but ignores both car doors, arrives wi
   // Tab reaches the keys, at middle C, which is the 40th.
   tab.press("tab")
   tab.press("enter")
-  expect tab.count(css(".keyboard > .pressed:nth-child(40)")) == 1
+  expect is_pressed(tab, 40)
+  try_every_key(tab)
 
   // The recital opens on D6, which is the 66th key.
   tab.click("hear the recital")
-  expect tab.count(css(".keyboard > .pressed:nth-child(66)")) == 1
+  expect is_pressed(tab, 66)
 
   tab.click("Copy link")
   expect tab.copied() is some(link) and link.ends_with("/?route=adagio&number=5")
