@@ -16,6 +16,7 @@ It's a game on a 2D canvas, written in Stet. Stet's pages are experimental, and 
 | Shoo a cat or slam a car door | Tap it | ↑ |
 | Brake | Hold the Brake button | Hold Space |
 | Pause | Press the pause button | Esc |
+| Try the keys after a trip | Tap them | Tab to them, and then ← and → |
 
 The plumb line on the piano is its balance point, and the bar beneath spans its supports. Keep the one over the other. Once the piano tips, you have about a second to get a board under it.
 

@@ -4,7 +4,7 @@ import widgets/toasts
 import ./address
 import ./controls
 import ./game
-import ./keyboard { Keyboard }
+import ./keyboard { PlayableKeyboard }
 import ./rules/keys { Key, key_count }
 import ./rules/music
 import ./sound
@@ -91,7 +91,7 @@ view Count() {
   <p class="verdict">
     if @is_counting { "Counting…" } else { {verdict(@working)} }
   </p>
-  <Keyboard keys={game.piano_keys} pressed={@pressed} on.strike={strike(value)}/>
+  <PlayableKeyboard keys={game.piano_keys} pressed={@pressed} on.strike={strike(value)}/>
   <p class="recital">
     "Try the keys, or "
     <button class="link" disabled={@is_counting} on.click={give_recital()}>
