@@ -1,3 +1,5 @@
+import ./street { Route }
+
 fn Glove.work(edit self, frames: Int, edit trip: Trip) {
   for _ in 0..frames {
     trip.advance(0.02, false)
@@ -18,8 +20,8 @@ test "the glove holds on to a board until it's told to deliver it" {
   expect trip.grip is none and trip.tally.feeds == 1
 }
 
-test "the glove is quick enough to deliver a perfect piano" (seed: u16) {
-  var trip = Trip(:adagio, seed), glove = Glove {}
+test "the glove is quick enough to deliver a perfect piano" (route: Route, seed: u16) {
+  var trip = Trip(route, seed), glove = Glove {}
   while not trip.is_over() {
     glove.fetch()
     glove.deliver()

@@ -316,6 +316,30 @@ test "a cat that's shooed jumps down, and runs back up the sidewalk" {
   expect trip.cats[0].lane.is_near(-1.15, 1e-9)
 }
 
+test "a cat's leap only rises, and ends on the lid, however long the queue is" {
+  var trip = Trip { ..under_way(), cats: [Cat(5.5)] }
+  for _ in 0..each(0..3) { trip.feed_one() }
+  trip.roll_until(it => it.cats[0].mood == :riding)
+  for _ in 0..100 {
+    height = trip.cats[0].height
+    trip.advance(0.01, false)
+    expect trip.cats[0].height >= height
+  }
+
+  expect trip.cats[0].height == 2.55 and (trip.cats[0].at - trip.rig.distance).abs() < 1.5
+}
+
+test "a door takes a quarter of a second to swing open, and as long to slam" {
+  var car = Car { at: 10.0 }, swings = List<F64>()
+  for step in 0..7 {
+    if step == 4 { car.door = :slammed }
+    expect not car.advance(0.125, 3.0 + F64(step))
+    swings.push(car.swing)
+  }
+
+  expect swings == [0.0, 0.5, 1.0, 1.0, 0.5, 0.0, 0.0]
+}
+
 test "a cat jumps clear of the foremost board, even if the queue has a gap" {
   var trip = under_way()
   trip.feed_one()
