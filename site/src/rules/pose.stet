@@ -1,7 +1,7 @@
 // How the piano tips, rights itself and hits the road.
 import ./balance { End, Span, overhanging_end, support_span }
 import ./boards { Board, Boards, board_height, nose, tail }
-import ./rulebook { is_beyond, is_loaded, is_support }
+import ./rulebook { is_beyond, is_last_support_at, is_loaded, is_support }
 
 // The simulation moves in steps of this many seconds.
 pub type Tick = F64 where 0.0001 <= it <= 0.02
@@ -71,6 +71,8 @@ pub fn Pose.advance(edit self, seconds: Tick, balance: F64, boards: Boards) {
   }
 
   claim if @stance == :tipping { is_beyond(balance, @end, boards) }
+  claim if @stance == :tipping { is_last_support_at(@pivot, @end, boards) }
+  claim if @stance == :grounded and old @stance != :grounded { is_beyond(balance, @end, boards) }
   claim if @stance is :level | :tipping | :righting {
     any board in boards { is_loaded(board, self) }
   }

@@ -138,6 +138,11 @@ pub fn Rig.advance(edit self, seconds: Tick, conditions: Conditions) {
     (@pose.stance == :level) == every end: End { not is_beyond(@balance, end, @boards) }
   }
 
+  // It only hits the road at an end where its balance point is beyond its supports.
+  claim if @pose.stance == :grounded and old @pose.stance != :grounded {
+    is_beyond(@balance, @pose.end, @boards)
+  }
+
   // No board can undo a crash. The piano stays down until it has stopped and been picked up.
   claim if old @pose.stance == :grounded {
     @pose.stance == if @speed == 0.0 { :carried } else { :grounded }

@@ -26,6 +26,13 @@ pub spec fn is_beyond(point: F64, end: End, boards: Boards) -> Bool {
   }
 }
 
+// The supports stop exactly at this edge.
+pub spec fn is_last_support_at(edge: F64, end: End, boards: Boards) -> Bool {
+  every point: F64 {
+    is_beyond(point, end, boards) == if end == :front { point > edge } else { point < edge }
+  }
+}
+
 // The supports reach to within half a meter of the piano's nose.
 pub spec fn is_nose_supported(boards: Boards) -> Bool {
   any board in boards { is_support(board) and front_of(board) >= 1.0 }

@@ -271,6 +271,11 @@ fn Trip.roll(edit self, seconds: Tick) {
   claim @tally.crashes - old @tally.crashes
     == if @rig.pose.stance == :grounded and old @rig.pose.stance != :grounded { 1 } else { 0 }
 
+  // A piano never crashes while its balance point is over its supports.
+  claim if @tally.crashes > old @tally.crashes {
+    is_beyond(@rig.balance, @rig.pose.end, @rig.boards)
+  }
+
   claim @grip is none or @grip == old @grip
   claim @has_cause_for_any_tipping()
   claim if @rig.pose.tilt > old @rig.pose.tilt {
