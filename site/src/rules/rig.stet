@@ -4,7 +4,7 @@ import ./boards { Board, BoardId, Boards }
 import ./point { approach }
 import ./pose { Pose, Tick }
 import ./rulebook {
-  is_beyond, is_hand_unchanged, is_loaded, is_support, only_the_held_board_moved,
+  has_not_gone_back, is_beyond, is_hand_unchanged, is_loaded, is_support, only_the_held_board_moved,
   where_weight_falls,
 }
 
@@ -39,6 +39,11 @@ pub type Rig {
   // and one that's level has its balance point over its supports.
   claim if @pose.stance == :level {
     every end: End { not is_beyond(@balance, end, @boards) }
+  }
+  claim every pub method { has_not_gone_back(old @distance, @distance) }
+  // No move but `pull` puts a board in hand, even one that's added later.
+  claim every pub method except [pull] {
+    every id: BoardId { @boards[id].place != :held or old @boards[id].place == :held }
   }
 
 // What the piano has to put up with. `center` is the offset of its center of mass.

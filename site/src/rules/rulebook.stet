@@ -61,6 +61,13 @@ pub spec fn is_loaded(board: Board, pose: Pose) -> Bool {
   }
 }
 
+// The piano is short of no place that it had reached. Unlike `>=`, this allows for a NaN.
+pub spec fn has_not_gone_back(earlier: F64, later: F64) -> Bool {
+  every place: F64 {
+    if later < place { earlier < place }
+  }
+}
+
 pub spec fn is_hand_unchanged(earlier: Boards, later: Boards) -> Bool {
   every id: BoardId { (later[id].place == :held) == (earlier[id].place == :held) }
 }

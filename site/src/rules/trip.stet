@@ -9,7 +9,8 @@ import ./keys { Key, Keys, key_count }
 import ./pose { Pose, Tick }
 import ./rig { Conditions, Rig }
 import ./rulebook {
-  is_beyond, is_loaded, is_nose_supported, only_the_held_board_moved, where_weight_falls,
+  has_not_gone_back, is_beyond, is_loaded, is_nose_supported, only_the_held_board_moved,
+  where_weight_falls,
 }
 import ./street { HazardKind, Route, Street, front_door_of, lot_at }
 
@@ -72,6 +73,10 @@ pub type Trip {
   claim every id: BoardId {
     if @rig.boards[id].place == :held { @grip == some(id) }
   }
+  // Every move keeps the rules about keys and doors, even one that's added later.
+  claim every pub method {
+    @has_paid_for_mishaps_since(old self) and stay_slammed(old @cars, @cars)
+  }
 
 pub fn Trip.new(route: Route, seed: Int) -> Trip {
   claim result.keys.working() == 88
@@ -92,7 +97,11 @@ fn places_of(kind: HazardKind, street: Street) -> List<F64> {
 
 pub fn Trip.has_arrived(self) -> Bool { @rig.distance >= @street.route.length }
 
-pub fn Trip.is_over(self) -> Bool { @has_arrived() or @keys.working() == 0 }
+pub fn Trip.is_over(self) -> Bool {
+  claim result == (@rig.distance >= @street.route.length or @keys.broken() == 88)
+
+  @has_arrived() or @keys.working() == 0
+}
 
 pub fn Trip.meters_left(self) -> Int {
   (@street.route.length - @rig.distance).ceil().to_int_clamped(low: 0)
@@ -216,8 +225,9 @@ pub fn Trip.shoo(edit self, nuisance: Nuisance) {
 }
 
 pub fn Trip.advance(edit self, seconds: F64, wants_brake: Bool) {
-  claim @has_paid_for_mishaps_since(old self)
-  claim stay_slammed(old @cars, @cars)
+  // Short of the hall, nothing but a crash or the last key takes a rolling piano off its boards.
+  spec was_rolling = old @rig.pose.stance is :level | :tipping | :righting
+  claim if was_rolling { @has_cause_for_any_stop(old self) }
 
   // The count is final once the trip is over. The test of the speed only rules out NaN.
   spec was_over = old @is_over() and old @rig.speed >= 0.0
@@ -237,6 +247,9 @@ pub fn Trip.advance(edit self, seconds: F64, wants_brake: Bool) {
       @is_over() and identical(@keys, old @keys) and @rig.speed >= 0.0
     }
 
+    invariant if was_rolling { @has_cause_for_any_stop(old self) }
+    invariant was_tipping or @has_cause_for_any_tipping()
+
     @brake.advance(tick, wants_brake and @rig.is_rolling())
     if @is_over() { @rig.unload(tick) } else { @roll(tick) }
   }
@@ -250,6 +263,13 @@ spec fn stay_slammed(earlier: [Car], later: [Car]) -> Bool {
 
 spec fn Trip.has_cause_for_any_tipping(self) -> Bool {
   @rig.pose.stance != :tipping or is_beyond(@rig.balance, @rig.pose.end, @rig.boards)
+}
+
+spec fn Trip.has_cause_for_any_stop(self, earlier: Trip) -> Bool {
+  is_on_its_way = @rig.distance < @street.route.length and @keys.working() > 0
+  @rig.pose.stance is :level | :tipping | :righting
+    or @tally.crashes > earlier.tally.crashes
+    or not is_on_its_way
 }
 
 // A broken key stays broken. A door costs five keys, a crash at least three, and nothing else any.
@@ -266,6 +286,7 @@ spec fn Trip.has_paid_for_mishaps_since(self, earlier: Trip) -> Bool {
 fn Trip.roll(edit self, seconds: Tick) {
   claim @has_paid_for_mishaps_since(old self)
   claim stay_slammed(old @cars, @cars)
+  claim has_not_gone_back(old @rig.distance, @rig.distance)
 
   // A crash is counted exactly when the piano hits the road.
   claim @tally.crashes - old @tally.crashes
