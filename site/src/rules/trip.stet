@@ -247,6 +247,7 @@ pub fn Trip.advance(edit self, seconds: F64, wants_brake: Bool) {
       @is_over() and identical(@keys, old @keys) and @rig.speed >= 0.0
     }
 
+    // The prover can find these two by itself, but only by a long search.
     invariant if was_rolling { @has_cause_for_any_stop(old self) }
     invariant was_tipping or @has_cause_for_any_tipping()
 
