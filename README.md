@@ -8,6 +8,12 @@ It's a game on a 2D canvas, written in Stet. Stet's pages are experimental, and 
     stet test           # the page tests need Chromium
     stet prove
 
+## Questions for the owner
+
+- **May a drain knock out a board that's bearing weight?** It does now, since "can't be pulled out" is read as a rule about the player. Otherwise a drain would only jolt a loaded board.
+- **Does a board bear weight once the piano has tipped off it?** It can be pulled now, from a tilt of about two degrees. Otherwise every board under the piano would be stuck until it slipped out.
+- **Should the keyboard choose among boards, cats and doors?** It takes the handiest board and the most urgent nuisance, and can't set a board down. That's enough to deliver all 88 keys on each route, but a pointer can choose.
+
 ## How to play
 
 | To | Mouse or finger | Keyboard |
@@ -20,6 +26,7 @@ It's a game on a 2D canvas, written in Stet. Stet's pages are experimental, and 
 
 The plumb line on the piano is its balance point, and the bar beneath spans its supports. Keep the one over the other. Once the piano tips, you have about a second to get a board under it.
 
+- **A board that's fed** goes under the nose, or into the first gap in the queue if that place is taken.
 - **A crash** breaks three keys, and more at speed. The movers then hold the piano up until it has three boards.
 - **A drain** snags the first board to reach it, and knocks it out of line.
 - **The gutter** wets a board, which then slips out sooner.
@@ -37,7 +44,7 @@ They're all in site/src/rules, which knows nothing about the page. The claims ta
 
 - Proved: the piano starts to tip, and its tilt grows, only while that point is past every board under it, or off its base. Until the trip ends, a level piano stays level for exactly as long as the point is over its supports.
 - Proved: the point is the rulebook's, for the slope under the piano, its center of mass and the change in speed that really happened. The boards that count as supports are the rulebook's too, and the span that's given to the bar covers exactly the points at which the piano can balance.
-- Proved: a rolling piano always rests on a board. One that has crashed stays down until it has stopped, or the trip ends.
+- Proved: a rolling piano always rests on a board, and tips about the edge of its last support. It crashes only with that point beyond its supports, and the movers take it only after a crash or at the end of the trip. In each step of a trip, one that has crashed stays down until it has stopped.
 - Only tested: that the formula is good physics, that the slope is that of the road that's drawn, the cat's share of the weight, the jolts and the brake, and how fast the piano falls.
 
 **A board bearing weight can't be pulled out.**
@@ -50,18 +57,18 @@ They're all in site/src/rules, which knows nothing about the page. The claims ta
 **There are always five boards.**
 
 - They're an array of five, so the compiler sees to that.
-- Proved: at most one is in hand. Letting go empties the hand and moves no other board, and the board joins the line exactly when it's let go at the nose.
-- Only tested: where it lands, that stray boards end up within reach, and that all five are drawn.
+- Proved: at most one is in hand. Letting go empties the hand and moves no other board, and the board joins the line exactly when it's let go at the nose. The supports then reach to within half a meter of the nose.
+- Only tested: exactly where it lands, that boards stay in view, that a stray one doesn't get back under the piano, and that all five are drawn.
 
 **Working and broken keys add up to eighty-eight.**
 
 - Proved: they do, a trip starts with all of them working, and breaking a key changes that key alone.
-- Proved: a broken key stays broken for the whole trip, and keys break only when the piano hits the road or tears off a door. While there are keys to lose, a door alone costs five and a crash at least three. A door that's been slammed is never hit, and the count is final once the trip is over.
+- Proved: a broken key stays broken for the whole trip, and keys break only when the piano hits the road or tears off a door. While there are keys to lose, a door alone costs five and a crash at least three. A door that's been slammed is never hit. The trip is over exactly when the piano has reached the hall or lost its last key, and the count is then final.
 - Only tested: how many more keys a fast crash breaks, and that about three in four are at the end that's hit.
 
-**Where the proofs stop.** They reach as far as the five calls by which the page changes a trip: `grab`, `release`, `shoo`, `advance` and `take_events`. A sixth would need its own claim about the keys. They say nothing of a call that panics, and the tilt's range is checked at run time. They don't rule out a NaN either, and the final count is proved only if the speed isn't one, or negative. Trips with generated moves test that none of that happens.
+**Where the proofs stop.** They reach as far as the five calls by which the page changes a trip: `grab`, `release`, `shoo`, `advance` and `take_events`. A sixth would have to keep the rules about the cost of crashes and doors, broken keys and the hand, but would need its own claims about tipping and the final count. The claims say nothing of a call that panics, and the tilt's range is checked at run time. They don't rule out a NaN either, and the final count is proved only if the speed isn't one, or negative. Trips with generated moves test that none of that happens.
 
-The streets, the cats, the drains, the controls and everything that the page shows are tested and not proved. The page tests play a whole trip, and read the boards, the bar, the plumb bob and the keys back from the canvas. No test listens to the sound, or follows a door's swing or the arc of a cat's leap.
+The streets, the cats, the drains, the controls and everything that the page shows are tested and not proved. The page tests play a whole trip, and read the boards, the bar, the plumb bob and the keys back from the canvas. No test listens to the sound.
 
 ## The code
 
