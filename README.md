@@ -13,6 +13,7 @@ It's a game on a 2D canvas, written in Stet. Stet's pages are experimental, and 
 - **May a drain knock out a board that's bearing weight?** It does now, since "can't be pulled out" is read as a rule about the player. Otherwise a drain would only jolt a loaded board.
 - **Does a board bear weight once the piano has tipped off it?** It can be pulled now, from a tilt of about two degrees. Otherwise every board under the piano would be stuck until it slipped out.
 - **Should the keyboard choose among boards, cats and doors?** It takes the handiest board and the most urgent nuisance, and can't set a board down. That's enough to deliver all 88 keys on each route, but a pointer can choose.
+- **Is a piano delivered if it loses its last key, and then skids to the hall?** The page now says "Delivered!", without confetti, and counts no keys. Otherwise it would go on saying "That was the last key."
 
 ## How to play
 
