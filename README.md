@@ -8,13 +8,6 @@ It's a game on a 2D canvas, written in Stet. Stet's pages are experimental, and 
     stet test           # the page tests need Chromium
     stet prove
 
-## Questions for the owner
-
-- **May a drain knock out a board that's bearing weight?** It does now, since "can't be pulled out" is read as a rule about the player. Otherwise a drain would only jolt a loaded board.
-- **Does a board bear weight once the piano has tipped off it?** It can be pulled now, from a tilt of about two degrees. Otherwise every board under the piano would be stuck until it slipped out.
-- **Should the keyboard choose among boards, cats and doors?** It takes the handiest board and the most urgent nuisance, and can't set a board down. That's enough to deliver all 88 keys on each route, but a pointer can choose.
-- **Is a piano delivered if it loses its last key, and then skids to the hall?** The page now says "Delivered!", without confetti, and counts no keys. Otherwise it would go on saying "That was the last key."
-
 ## How to play
 
 | To | Mouse or finger | Keyboard |
@@ -22,20 +15,36 @@ It's a game on a 2D canvas, written in Stet. Stet's pages are experimental, and 
 | Move a board | Drag it from behind the piano to the front | ← snatches it, and → feeds it |
 | Shoo a cat or slam a car door | Tap it | ↑ |
 | Brake | Hold the Brake button | Hold Space |
+| Push | Hold the Push button | Hold ↓ |
 | Pause | Press the pause button | Esc |
 | Try the keys after a trip | Tap them | Tab to them, and then ← and → |
 
-The plumb line on the piano is its balance point, and the bar beneath spans its supports. Keep the one over the other. Once the piano tips, you have about a second to get a board under it.
+The plumb line on the piano is its balance point, and the bar beneath spans its supports. Keep the one over the other. Once the piano tips, you have about 0.7 seconds to get a board under it: a little more at a walk, and less at speed. You have none if a drain takes its only board.
 
 - **A board that's fed** goes under the nose, or into the first gap in the queue if that place is taken.
+- **A board that the piano has tipped off** bears no weight, and can be pulled, from a tilt of about two degrees.
 - **A crash** breaks three keys, and more at speed. The movers then hold the piano up until it has three boards.
-- **A drain** snags the first board to reach it, and knocks it out of line.
+- **A drain** snags the first board to reach it, and knocks it out of line, even if it's bearing weight.
 - **The gutter** wets a board, which then slips out sooner.
-- **An open door** breaks five keys.
+- **An open door** breaks five keys. At any speed, you have at least a second to slam it.
 - **A cat** is never hurt. It jumps aboard, and moves the balance point as it paces.
 - **The brake** throws the weight forward, and overheats after three seconds.
+- **A push** more than doubles the speed on level road, and throws the weight back while the piano gathers speed. It does nothing while the brake is held, even an overheated one, or to a piano that has crashed or been lifted. It's a gamble: at 1.3 seconds a board, pushing all the way down a tour's third street costs at least 15 more keys on average.
+- **The keyboard** takes the handiest board and the most urgent nuisance, and can't set a board down. Only a pointer can choose.
 
-A trip ends at the hall, or when the last key breaks. Each of the three routes is generated afresh, and "Copy link" shares the street that you just played. The browser remembers your best count on each route.
+A trip ends at the hall, or when the last key breaks. On a single trip, a piano that loses its last key and then skids to the hall is still "Delivered!", with no keys to count. Each of the three routes is generated afresh, and "Copy link" shares the street that you just played. The browser remembers your best count on each route.
+
+## On tour
+
+A tour takes one piano to hall after hall, against the clock, for money. Its number, from 1 to 9999, fixes all its streets, and a link such as `/?tour=42` offers it on the title card.
+
+- **The streets** are each 120 meters long, with a layout of their own. The first three are as steep and busy as Adagio, Allegro and Presto, and later ones as Presto. Each starts with exactly the keys that the last one left, and those that the tuner mended.
+- **The curtain** is 70 seconds away on the first street, and 5 fewer on each later one, down to 10. The clock starts when the movers first let go, even if the brake is on. It runs through crashes, stops for a pause, and warns of its last ten seconds. Arriving exactly at zero is on time.
+- **A hall** pays $1 for each working key and $2 for each whole second left. It pays once, and only if it's reached on time with a working key.
+- **The tuner** mends keys at a hall for $3 each, lowest first. Nobody else mends one.
+- **The purse** is the fees less the repairs, and is never negative.
+- **The tour ends** when you end it at a hall, or on the spot when the clock runs out or the last key breaks. That street pays nothing, even if the piano then slides to the hall. The last card lists the keys that each street left working, before any repairs.
+- **The best final purse** is remembered, however the tour ended. A tour never changes a route's best. From the pause, "Start over" restarts the whole tour. "Menu" there, or a reload, abandons it and records nothing.
 
 ## The rules that it keeps
 
