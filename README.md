@@ -19,7 +19,7 @@ It's a game on a 2D canvas, written in Stet. Stet's pages are experimental, and 
 | Pause | Press the pause button | Esc |
 | Try the keys after a trip | Tap them | Tab to them, and then ← and → |
 
-The plumb line on the piano is its balance point, and the bar beneath spans its supports. Keep the one over the other. Once the piano tips, you have about 0.7 seconds to get a board under it: a little more at a walk, and less at speed. You have none if a drain takes its only board.
+The plumb line on the piano is its balance point, and the bar beneath spans its supports. Keep the one over the other. Once the piano tips, you have about 0.7 seconds to get a board under it. That can stretch to a second on dry boards and a clear road, and is less if you're pushing. You have none if a drain takes its only board.
 
 - **A board that's fed** goes under the nose, or into the first gap in the queue if that place is taken.
 - **A board that the piano has tipped off** bears no weight, and can be pulled, from a tilt of about two degrees.

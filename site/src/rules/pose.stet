@@ -107,7 +107,7 @@ fn Pose.straighten(edit self, seconds: Tick) {
   @tilt = max(@tilt - righting_speed * seconds, 0.0)
 }
 
-// The piano falls more slowly than a real one would, which leaves about a second to save it.
+// The piano falls more slowly than a real one would, which leaves about 0.7 seconds to save it.
 fn Pose.fall(edit self, seconds: Tick, balance: F64, span: Span) {
   require @stance == :tipping
 

@@ -132,7 +132,7 @@ test "the movers straighten a piano that arrives on the tilt" {
   expect rig.pose.tilt == 0.0 and rig.speed == 0.0
 }
 
-test "there's about a second between a tip and a crash" {
+test "at a walk on the level, there's about a second between a tip and a crash" {
   var rig = rolling_on([-1.0, 0.0])
   rig.roll_until(it => it.pose.stance == :tipping)
   for _ in 0..90 { rig.advance(0.01, Conditions {}) }

@@ -46,6 +46,21 @@ test "a slow player's trip still ends, and each broken key is reported once" (
   expect Set.of(reported).size == reported.size and reported.all(key => not trip.keys.works(key))
 }
 
+// People have links to these streets, so the figures must stay as they were before there were
+// tours.
+test "a street from a link plays as it always has" {
+  for (route, working, crashes, seconds, distance) in [
+    (Route.adagio, 88, 0, 56.53, 120.244331129),
+    (:allegro, 56, 4, 87.34, 180.257357217),
+    (:presto, 38, 5, 110.5, 240.261910655),
+  ] {
+    trip = played(route, 42, 2.0)
+    expect trip.keys.working() == working and trip.tally.crashes == crashes
+    expect (trip.tally.seconds - seconds).abs() < 1e-8
+    expect (trip.rig.distance - distance).abs() < 1e-8
+  }
+}
+
 test "a crash at walking pace breaks seven keys" {
   var trip = under_way()
   trip.advance(8.0, false)
@@ -266,6 +281,23 @@ test "a crash on a hill breaks two more keys for each meter a second" {
   trip.tend_until(it => it.rig.distance > 10.0)
   trip.roll_until(it => it.tally.crashes == 1)
   expect (trip.rig.speed - 4.0).abs() < 0.25 and trip.keys.broken() == 11
+}
+
+// Wet boards, drains and jolts make a real fall quicker than one on a clear road.
+test "in play, there's about 0.7 seconds between a tip and a crash" {
+  var falls = List<Int>()
+  for seed in 1..=20 {
+    var trip = Trip(:presto, seed), tick = 0, ticks_tipping = 0
+    while not trip.is_over() {
+      if tick % 200 == 0 { trip.feed_one() }
+      trip.advance(0.01, false)
+      if trip.rig.pose.stance == :grounded and ticks_tipping > 0 { falls.push(ticks_tipping) }
+      ticks_tipping = if trip.rig.pose.stance == :tipping { ticks_tipping + 1 } else { 0 }
+      tick += 1
+    }
+  }
+
+  expect 60 <= falls.sorted()[falls.size / 2] <= 80
 }
 
 test "a trip ends when its last key breaks, and a board that's in hand falls" {
