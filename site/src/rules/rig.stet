@@ -15,11 +15,12 @@ pub const boards_to_start = 3
 const rolling_drag = 0.55
 const braking_drag = 0.9
 
-// Below this speed, in meters a second, a mover pushes.
+// Below this speed, in meters a second, a mover pushes without being asked.
 const walking_speed = 2.4
 
 // These are in meters a second squared.
 const hardest_push = 1.8
+const shove = 2.5
 const scraping = 7.0
 
 pub type Rig {
@@ -47,7 +48,12 @@ pub type Rig {
   }
 
 // What the piano has to put up with. `center` is the offset of its center of mass.
-pub data Conditions { slope: F64 = 0.0, center: F64 = 0.0, is_braking: Bool = false }
+pub data Conditions {
+  slope: F64 = 0.0,
+  center: F64 = 0.0,
+  is_braking: Bool = false,
+  is_pushing: Bool = false,
+}
 
 // A trip begins with the movers holding the piano over two boards, and waiting for a third.
 pub fn Rig.new() -> Rig {
@@ -187,6 +193,8 @@ fn Rig.urge(self, conditions: Conditions) -> F64 {
   if not @is_rolling() { return -scraping }
   mover = if conditions.is_braking {
     -braking_drag * @speed
+  } else if conditions.is_pushing {
+    shove
   } else {
     (2.0 * (walking_speed - @speed)).clamp(0.0, hardest_push)
   }

@@ -67,6 +67,14 @@ test "braking or a jolt tips a piano that would have stayed level" {
   expect braked.pose.stance == :tipping and jolted.pose.stance == :tipping
 }
 
+test "a push throws the weight back, and doubles the speed on the level within three seconds" {
+  var rig = rolling_on([-1.0, 0.0, 1.0, 2.0, 3.0])
+  rig.advance(0.01, Conditions { is_pushing: true })
+  expect rig.balance < -0.15
+  for _ in 1..300 { rig.advance(0.01, Conditions { is_pushing: true }) }
+  expect rig.speed > 2.0 * steady_speed and rig.pose.stance == :level
+}
+
 test "a board under the nose saves a teetering piano" {
   var rig = rolling_on([-1.0, 0.0])
   rig.roll_until(it => it.pose.is_teetering())
@@ -147,7 +155,7 @@ type Move =
   | let_go(i8)
   | jolt
   | snag(i8)
-  | roll(ticks: u8, slope: i8, is_braking: Bool)
+  | roll(ticks: u8, slope: i8, is_braking: Bool, is_pushing: Bool)
 
 fn Rig.play(edit self, move: Move) {
   match move {
@@ -156,8 +164,8 @@ fn Rig.play(edit self, move: Move) {
     :let_go(offset) => @let_go(F64(offset) / 10.0, 0.5)
     :jolt => @jolt(12.0)
     :snag(offset) => _ = @snag(@distance + F64(offset) / 64.0)
-    :roll(ticks, slope, is_braking) => for _ in 0..Int(ticks) {
-      @advance(0.01, Conditions { slope: F64(slope) / 400.0, is_braking })
+    :roll(ticks, slope, is_braking, is_pushing) => for _ in 0..Int(ticks) {
+      @advance(0.01, Conditions { slope: F64(slope) / 400.0, is_braking, is_pushing })
     }
   }
 }

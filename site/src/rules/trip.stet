@@ -62,6 +62,7 @@ pub type Trip {
   pub readonly rig: Rig = Rig(),
   pub readonly keys: Keys = Keys(),
   pub readonly brake: Brake = Brake(),
+  pub readonly is_pushing: Bool = false,
   pub readonly tally: Tally = Tally {},
   // The board that the player has hold of, even if it's still stuck under the piano.
   pub readonly grip: BoardId? = none,
@@ -224,7 +225,7 @@ pub fn Trip.shoo(edit self, nuisance: Nuisance) {
   @events.push(:shooed(nuisance))
 }
 
-pub fn Trip.advance(edit self, seconds: F64, wants_brake: Bool) {
+pub fn Trip.advance(edit self, seconds: F64, wants_brake: Bool, wants_push: Bool = false) {
   // Short of the hall, nothing but a crash or the last key takes a rolling piano off its boards.
   spec was_rolling = old @rig.pose.stance is :level | :tipping | :righting
   claim if was_rolling { @has_cause_for_any_stop(old self) }
@@ -252,7 +253,18 @@ pub fn Trip.advance(edit self, seconds: F64, wants_brake: Bool) {
     invariant was_tipping or @has_cause_for_any_tipping()
 
     @brake.advance(tick, wants_brake and @rig.is_rolling())
-    if @is_over() { @rig.unload(tick) } else { @roll(tick) }
+
+    // The brake wins for as long as it's held, even once it has overheated.
+    @is_pushing = wants_push and not wants_brake and @rig.is_rolling()
+    if @is_over() { @unload(tick) } else { @roll(tick) }
+  }
+}
+
+// A piano that was pushed takes meters to stop, and a cat on its lid goes with it.
+fn Trip.unload(edit self, seconds: Tick) {
+  @rig.unload(seconds)
+  for edit cat in @cats {
+    if cat.mood == :riding { cat.at += @rig.speed * seconds }
   }
 }
 
@@ -335,6 +347,7 @@ fn Trip.conditions(self) -> Conditions {
     slope: @street.slope_at(@rig.distance),
     center: @center_of_mass(),
     is_braking: @brake.is_on,
+    is_pushing: @is_pushing,
   }
 }
 
@@ -389,7 +402,7 @@ fn Trip.pass_cars(edit self, seconds: F64) {
   claim stay_slammed(old @cars, @cars)
 
   for i in 0..@cars.size {
-    if not @cars[i].advance(seconds, @rig.distance + nose) { continue }
+    if not @cars[i].advance(seconds, @rig.distance + nose, @rig.speed) { continue }
     @rig.jolt(door_jolt)
     @tally.doors_hit += 1
     @events.push(:hit_door(@cars[i].at))

@@ -164,6 +164,18 @@ test "a cat that's ignored rides along, and sways the balance until it's shooed"
   expect trip.conditions().center == 0.0 and trip.nuisances().is_empty()
 }
 
+test "a cat stays on the lid while a pushed piano slides to a stop at the hall" {
+  var trip = Trip { ..under_way(), cats: [Cat(101.0)] }
+  while not trip.is_over() {
+    trip.feed_one()
+    trip.advance(0.01, false, wants_push: true)
+  }
+
+  offset = trip.cats[0].at - trip.rig.distance
+  trip.advance(2.0, false)
+  expect trip.rig.distance > 121.5 and (trip.cats[0].at - trip.rig.distance - offset).abs() < 1e-9
+}
+
 test "a second cat chases the first off the lid" {
   var trip = Trip { ..under_way(), cats: [Cat(13.0), Cat(25.0)] }
   trip.tend_until(it => it.cats[1].mood == :riding)
@@ -319,6 +331,68 @@ test "the brake slows the piano and throws its weight forward, but is idle until
   expect waiting.brake.heat == 0.0
 }
 
+test "with the brake held, a push changes nothing, even once the brake has overheated" {
+  var braked = under_way(), both = under_way()
+  for _ in 0..12 {
+    braked.feed_one()
+    both.feed_one()
+    braked.advance(0.5, true)
+    both.advance(0.5, true, wants_push: true)
+    expect both.rig == braked.rig and not both.is_pushing
+  }
+
+  expect both.brake.is_overheated and both.rig.speed > 1.0
+}
+
+test "a push does nothing to a piano that has crashed, or is held up" {
+  var crashed = under_way()
+  crashed.roll_until(it => it.tally.crashes == 1)
+  for trip in [crashed, Trip(:adagio, 1), played(:adagio, 1, 0.5)] {
+    var pushed = copy trip, left = copy trip
+    pushed.advance(2.0, false, wants_push: true)
+    left.advance(2.0, false)
+    expect pushed.rig == left.rig and not pushed.is_pushing
+  }
+}
+
+test "a door is open for a second at any speed, even if the push begins just as it opens" {
+  for tenths in 0..=150 {
+    var car = Car { at: 30.0 }, front = 0.0, speed = F64(tenths) / 10.0
+    while car.door != :open {
+      front += 0.01 * max(speed, 1.0)
+      _ = car.advance(0.01, front, speed)
+    }
+
+    // This is a push on a hill that stays as steep as any street gets.
+    for _ in 0..100 {
+      speed += 0.01 * (9.8 * (0.32).sin() + 2.5 - 0.55 * speed)
+      front += 0.01 * speed
+      expect not car.advance(0.01, front, speed)
+    }
+  }
+}
+
+test "a door that's slammed a second after it opens is never hit, pushing or not" (
+  route: Route,
+  seed: u16,
+  rest: u8,
+) {
+  var trip = Trip(route, seed), tick = 0
+  var ticks_open = List.filled(trip.cars.size, 0)
+  while not trip.is_over() {
+    trip.feed_one()
+    trip.advance(0.01, false, wants_push: tick % 400 >= Int(rest))
+    for i, car in copy trip.cars {
+      if car.door == :open { ticks_open[i] += 1 }
+      if ticks_open[i] > 100 { trip.shoo(:door(i)) }
+    }
+
+    tick += 1
+  }
+
+  expect trip.has_arrived() and trip.cars.all(car => car.door == :slammed)
+}
+
 test "a trip goes the same way at any frame rate" {
   var distances = List<F64>()
   for rate in [10, 60, 144, 500] {
@@ -365,7 +439,7 @@ test "a door takes a quarter of a second to swing open, and as long to slam" {
   var car = Car { at: 10.0 }, swings = List<F64>()
   for step in 0..7 {
     if step == 4 { car.door = :slammed }
-    expect not car.advance(0.125, 3.0 + F64(step))
+    expect not car.advance(0.125, 3.0 + F64(step), 2.0)
     swings.push(car.swing)
   }
 
@@ -416,6 +490,7 @@ type Move =
   | shoo_door(i8)
   | wait(hundredths: u8, wants_brake: Bool)
   | tend(meters: u8)
+  | push(twentieths: u8, is_tended: Bool)
 
 fn Trip.play(edit self, move: Move) {
   match move {
@@ -425,6 +500,10 @@ fn Trip.play(edit self, move: Move) {
     :shoo_cat(i) => @shoo(:cat(i))
     :shoo_door(i) => @shoo(:door(i))
     :wait(hundredths, wants_brake) => @advance(F64(hundredths) / 100.0, wants_brake)
+    :push(twentieths, is_tended) => for _ in 0..Int(twentieths) {
+      if is_tended { @feed_one() }
+      @advance(0.05, false, wants_push: true)
+    }
     :tend(meters) => {
       goal = @rig.distance + F64(meters % 32)
       @tend_until(it => it.is_over() or it.rig.distance >= goal)
@@ -439,10 +518,11 @@ test "whatever a player does, no board is left behind, and the trip can still be
   moves: List<Move>,
 ) {
   var trip = Trip(route, seed)
+  top_speed = if moves.any(move => move is :push(_, _)) { 9.5 } else { 5.0 }
   for move in moves {
     distance = trip.rig.distance
     trip.play(move)
-    expect trip.rig.distance >= distance and 0.0 <= trip.rig.speed < 6.0
+    expect trip.rig.distance >= distance and 0.0 <= trip.rig.speed < top_speed
     expect trip.rig.balance.abs() < 3.0 and trip.center_of_mass().abs() < 0.4
     for board in trip.rig.boards { expect is_in_view(board) }
 
