@@ -34,7 +34,7 @@ kbd { color: var(--ink); }
 .hud { position: absolute; inset-inline: 0; display: flex; gap: 0.6rem; padding: 0.8rem; pointer-events: none; }
 .hud button { pointer-events: auto; }
 header.hud { top: 0; align-items: start; }
-footer.hud { bottom: 0; align-items: center; padding-right: 9rem; }
+footer.hud { bottom: 0; align-items: center; }
 .tools { display: flex; gap: 0.5rem; margin-left: auto; }
 .tools button { width: 2.75rem; height: 2.75rem; }
 
@@ -49,8 +49,9 @@ footer.hud { bottom: 0; align-items: center; padding-right: 9rem; }
 .keyboard > .broken { background: var(--felt); }
 .keyboard > .pressed { background: #ffc233; }
 
-.brake { display: grid; flex: none; grid-template-columns: 1fr; gap: 0.2rem; width: 7.5rem; height: auto; padding: 0.7rem; font-weight: 700; touch-action: none; }
-.hud .brake[aria-pressed=true] { translate: 0 3px; background: #ffc233; box-shadow: none; }
+.efforts { display: flex; flex: none; gap: 0.6rem; }
+.efforts button { display: grid; grid-template-columns: 1fr; gap: 0.2rem; width: 7.5rem; height: auto; padding: 0.7rem; font-weight: 700; touch-action: none; }
+.hud .efforts [aria-pressed=true] { translate: 0 3px; background: #ffc233; box-shadow: none; }
 .heat { height: 0.4rem; overflow: hidden; border-radius: 0.2rem; background: #2b223322; }
 .heat span { display: block; height: 100%; background: var(--red); }
 
@@ -102,6 +103,11 @@ dialog h2 { font: bold 1.8rem/1.1 var(--font-heading); }
   .results { padding-block: 0.5rem 0.7rem; }
   .results > *, .results :is(.keyboard, .recital, .verdict) { margin-block: 0 0.25rem; }
   .tally dd { font-size: 1.1rem; }
+}
+
+/* Where there's room, the advice is centered in the window. */
+@media (min-width: 70rem) {
+  footer.hud { padding-right: 17rem; }
 }
 
 /* Where there's room, the count leaves the delivered piano in view. */

@@ -40,6 +40,7 @@ fn animate(canvas: HTMLCanvasElement) {
       min((now - last_frame) / 1000.0, longest_frame),
       controls.hand,
       controls.wants_brake,
+      controls.wants_push,
     )
     last_frame = now
     scene.draw(

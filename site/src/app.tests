@@ -164,3 +164,22 @@ test "the plumb bob hangs in the middle at a steady speed, and swings forward un
   wait(100ms)
   expect color(tab, 393.0, 296.0) == "#6ff0a0" and color(tab, 380.0, 296.0) != "#6ff0a0"
 }
+
+test "a mover is seen to shove, and the plumb bob swings toward the tail" {
+  tab = start_game()
+  for _ in 0..3 {
+    feed_by_keyboard(tab)
+    wait(1.3s)
+  }
+
+  (bob, skin) = ("#6ff0a0", "#f3c19d")
+  expect color(tab, 380.0, 296.0) == bob and color(tab, 298.0, 264.0) != skin
+
+  // Gaining 1.3 meters a second squared moves it by 1.1 * 1.3 / 9.8 meters, or 7 pixels.
+  tab.key_down("down")
+  wait(200ms)
+  expect color(tab, 372.0, 296.0) == bob and color(tab, 380.0, 296.0) != bob
+
+  // His hand is on the piano's tail.
+  expect color(tab, 298.0, 264.0) == skin
+}

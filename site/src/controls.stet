@@ -7,24 +7,29 @@ import ./rules/point { Point }
 // The pointer that has hold of a board. Another finger can shoo, but can't take a second board.
 data Drag { pointer: Int, pixel: Point }
 
-// Something that can hold the brake on. Several may at once.
-pub type BrakeHolder = space_bar | pointer(Int)
+// What a mover does for as long as its key or its button is held.
+pub type Effort = brake | push
 
-pub type Action = snatch | feed | shoo | brake | pause
+// Several of these may hold an effort on at once.
+pub type Holder = key | pointer(Int)
+
+pub type Action = snatch | feed | shoo | brake | push | pause
 
 pub const commands: List<Command<Action>> = [
   Command { id: Action.snatch, label: "Snatch a board", keys: "left" },
   Command { id: Action.feed, label: "Feed it under the front", keys: "right" },
   Command { id: Action.shoo, label: "Shoo a cat or slam a door", keys: "up" },
   Command { id: Action.brake, label: "Brake (hold)", keys: "space" },
+  Command { id: Action.push, label: "Push (hold)", keys: "down" },
   Command { id: Action.pause, label: "Pause", keys: "escape" },
 ]
 
 var drag: Drag? = none
 var listener = shortcuts.Listener()
-var brake_holders = Set<BrakeHolder>()
+var holds = Set<(Effort, Holder)>()
 
-pub live wants_brake = @brake_holders.size > 0
+pub live wants_brake = @holds.any(((effort, _)) => effort == :brake)
+pub live wants_push = @holds.any(((effort, _)) => effort == :push)
 
 // Where the player's hand is in the scene.
 pub live hand: Point? = @drag.map(drag => game.camera.to_scene(drag.pixel))
@@ -73,12 +78,12 @@ pub fn cancel(event: PointerEvent) {
 fn let_go() {
   if @hand is some(hand) { game.release(layout.road_under(game.trip, hand)) }
   @drag = none
-  @brake_holders.clear()
+  @holds.clear()
 }
 
-pub fn hold_brake(holder: BrakeHolder) { @brake_holders.add(holder) }
+pub fn hold(effort: Effort, holder: Holder) { @holds.add((effort, holder)) }
 
-pub fn release_brake(holder: BrakeHolder) { @brake_holders.swap_remove(holder) }
+pub fn release(effort: Effort, holder: Holder) { @holds.swap_remove((effort, holder)) }
 
 // A key that's still down when a menu opens or closes would otherwise press whatever has the focus
 // next. Keys don't bubble out of a dialog, so each one has to call this itself.
@@ -96,15 +101,17 @@ pub fn key_down(event: KeyEvent) {
     :shoo => if not event.repeat and game.trip.nuisances().first() is some(first) {
       game.shoo(first)
     }
-    :brake => hold_brake(:space_bar)
+    :brake => hold(:brake, :key)
+    :push => hold(:push, :key)
     :pause => if not event.repeat { game.pause() }
   }
 }
 
 pub fn key_up(event: KeyEvent) {
-  if event.key != " " or not @brake_holders.has(:space_bar) { return }
+  if event.key == "ArrowDown" { release(:push, :key) }
+  if event.key != " " or not @holds.has((:brake, :key)) { return }
 
   // Otherwise, this would also press whichever button has the focus.
   event.prevent_default()
-  release_brake(:space_bar)
+  release(:brake, :key)
 }

@@ -138,3 +138,42 @@ test "the brake is on for exactly as long as Space or any finger holds it" {
     expect tab.attribute("Brake", "aria-pressed") == "{is_down.has(true)}"
   }
 }
+
+test "the push is on for exactly as long as the down arrow or any finger holds it" {
+  set_time_limit(2m)
+  tab = start_game()
+  feed_by_keyboard(tab)
+  wait(1.5s)
+
+  // 0 is the arrow, and the others are fingers. This order goes through every combination.
+  var is_down = [false; 3]
+  for holder in [1, 2, 1, 0, 1, 2, 1, 0] {
+    is_down[holder] = not is_down[holder]
+    match (holder, is_down[holder]) {
+      (0, true) => tab.key_down("down")
+      (0, false) => tab.key_up("down")
+      (_, true) => tab.finger_down("Push", 40.0 * F64(holder), 20.0, finger: holder)
+      (_, false) => tab.finger_up(finger: holder)
+    }
+
+    wait(200ms)
+    expect tab.attribute("Push", "aria-pressed") == "{is_down.has(true)}"
+  }
+}
+
+test "the brake interrupts a push, and a pause ends it" {
+  tab = start_game()
+  feed_by_keyboard(tab)
+  tab.key_down("down")
+  tab.key_down("space")
+  wait(1.5s)
+  expect tab.texts(css(".efforts [aria-pressed=true]")) == ["Brake"]
+  tab.key_up("space")
+  wait(200ms)
+  expect tab.texts(css(".efforts [aria-pressed=true]")) == ["Push"]
+  tab.press("escape")
+  tab.key_up("down")
+  tab.press("escape")
+  wait(200ms)
+  expect tab.count(css(".efforts [aria-pressed=true]")) == 0
+}

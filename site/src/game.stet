@@ -86,11 +86,11 @@ pub fn pause() {
 
 pub fn resume() { @phase = :playing }
 
-pub fn advance(seconds: F64, pointer: Point?, wants_brake: Bool) {
+pub fn advance(seconds: F64, pointer: Point?, wants_brake: Bool, wants_push: Bool) {
   if @phase == :paused or (@phase == :title and prefers_stillness()) { return }
   if @phase == :title and @trip.is_over() { show_title() }
   next_beat = music.beat_at(@trip.rig.distance)
-  @trip.advance(seconds, wants_brake)
+  @trip.advance(seconds, wants_brake, wants_push: wants_push)
   if edit @glove is some(glove) {
     if @phase == :title { glove.take_charge(edit @trip) }
     glove.advance(seconds, edit @trip)

@@ -1,7 +1,7 @@
 // The figures and buttons that are on screen during a trip.
 import icons { Icon }
 import ./coach
-import ./controls
+import ./controls { Effort }
 import ./game
 import ./keyboard { Keyboard }
 import ./saved
@@ -9,6 +9,7 @@ import ./saved
 pub view Hud() {
   live route = game.trip.street.route
   live meters_left = game.trip.meters_left()
+  live brake = game.trip.brake
 
   <header class="hud">
     <div class="gauge">
@@ -44,25 +45,27 @@ pub view Hud() {
     </div>
   </header>
   <footer class="hud">
-    <BrakeButton/>
+    <div class="efforts">
+      <EffortButton effort={:brake} is_on={@brake.is_on}>
+        if @brake.is_overheated { "Too hot!" } else { "Brake" }
+        <span class="heat"><span style.width="{100.0 * @brake.heat}%"></span></span>
+      </EffortButton>
+      <EffortButton effort={:push} is_on={game.trip.is_pushing}>"Push"</EffortButton>
+    </div>
     <p class="coach" role="status">{coach.advice(game.trip)}</p>
   </footer>
 }
 
-view BrakeButton() {
-  live brake = game.trip.brake
-
+view EffortButton(effort: Effort, is_on: Bool, children: view()) {
   // With a handler for moves, the button hears the pointer lift even if it has slid off.
   <button
-    class="brake"
-    aria-pressed={@brake.is_on}
-    on.pointerdown={if event.button == 0 { controls.hold_brake(:pointer(event.id)) }}
+    aria-pressed={is_on}
+    on.pointerdown={if event.button == 0 { controls.hold(effort, :pointer(event.id)) }}
     on.contextmenu={event.prevent_default()}
     on.pointermove={}
-    on.pointerup={controls.release_brake(:pointer(event.id))}
-    on.pointercancel={controls.release_brake(:pointer(event.id))}
+    on.pointerup={controls.release(effort, :pointer(event.id))}
+    on.pointercancel={controls.release(effort, :pointer(event.id))}
   >
-    if @brake.is_overheated { "Too hot!" } else { "Brake" }
-    <span class="heat"><span style.width="{100.0 * @brake.heat}%"></span></span>
+    children()
   </button>
 }

@@ -25,7 +25,7 @@ pub view TitleCard() {
     </div>
     <p class="keys-help">
       for (keys, label) in [
-        ("left", "snatch"), ("right", "feed"), ("up", "shoo"), ("space", "brake"),
+        ("left", "snatch"), ("right", "feed"), ("up", "shoo"), ("down", "push"), ("space", "brake"),
       ]
           key label {
         <span><KeyCaps keys={keys}/>" {label}"</span>
@@ -65,7 +65,7 @@ pub view PauseMenu() {
     <h2>"Intermission"</h2>
     <p>
       "The plumb line is the piano's balance point. Keep it over the bar that's under the boards. "
-      "Braking buys you time, but swings it forward."
+      "Braking buys you time, but swings it forward. Pushing gains speed, and swings it back."
     </p>
     <shortcuts.Sheet commands={controls.commands}/>
     <div class="choices">

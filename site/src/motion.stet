@@ -17,6 +17,8 @@ pub data Motion {
   hoist: F64 = carrying_height,
   // This runs from 0 when the movers are at their posts to 1 when they have hold of the piano.
   rescue: F64 = 1.0,
+  // This runs from 0 when the mover is at the end of his rope to 1 when he's shoving the piano.
+  shove: F64 = 0.0,
   hand: Point? = none,
   clock: F64 = 0.0,
 }
@@ -41,6 +43,7 @@ pub fn Motion.advance(edit self, seconds: F64, trip: Trip, hand: Point?) {
   @hand = hand
   @hoist = approach(@hoist, height, 2.0 * seconds)
   @rescue = approach(@rescue, if trip.rig.is_rolling() { 0.0 } else { 1.0 }, 1.8 * seconds)
+  @shove = approach(@shove, if trip.is_pushing { 1.0 } else { 0.0 }, 6.0 * seconds)
   for id in 0..board_count {
     goal = if trip.rig.held() == some(id) and hand is some(point) {
       point + hand_to_wheels

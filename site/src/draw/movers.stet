@@ -1,4 +1,4 @@
-// The two movers. One hangs on to a rope, and the other sweeps up the boards.
+// The two movers. One hangs on to a rope or shoves, and the other sweeps up the boards.
 import ../layout { beside_piano, slope_beside_piano }
 import ../motion { Motion }
 import ../rules/boards { broom, tail }
@@ -10,9 +10,7 @@ const overalls = "#2f9c95"
 const cap = "#f0b030"
 
 // A mover is drawn facing right, with his feet at the origin. `reach` is the length of his stride.
-type Mover { skin: Str, girth: F64, lean: F64, step: F64, reach: F64, is_alarmed: Bool }
-
-const hands = Point { x: 0.5, y: -1.15 }
+type Mover { skin: Str, girth: F64, lean: F64, step: F64, reach: F64, hands: Point, is_alarmed: Bool }
 
 pub fn draw(pen: Pen, trip: Trip, motion: Motion) {
   mover = Mover {
@@ -21,22 +19,28 @@ pub fn draw(pen: Pen, trip: Trip, motion: Motion) {
     lean: 0.0,
     step: 3.4 * trip.rig.distance,
     reach: min(0.2 * trip.rig.speed, 0.45),
+    hands: Point(0.5, -1.15),
     is_alarmed: trip.rig.pose.stance is :tipping | :grounded,
   }
 
-  draw_anchor_man(pen, trip, motion.rescue, mover)
+  draw_anchor_man(pen, trip, motion, mover)
   draw_sweeper(pen, trip, motion.rescue, Mover { ..mover, skin: "#9a6444", girth: 0.46 })
 }
 
-fn draw_anchor_man(pen: Pen, trip: Trip, rescue: F64, mover: Mover) {
-  offset = -2.85 + 0.85 * rescue
+fn draw_anchor_man(pen: Pen, trip: Trip, motion: Motion, mover: Mover) {
+  offset = -2.85 + max(0.85 * motion.rescue, 0.1 * motion.shove)
   stance = if trip.brake.is_on {
     Mover { ..mover, lean: -0.5, step: 1.57, reach: 0.14 }
   } else {
-    Mover { ..mover, lean: -0.05 * trip.rig.speed }
+    Mover {
+      ..mover,
+      lean: -0.05 * trip.rig.speed * (1.0 - motion.shove) + 0.5 * motion.shove,
+      hands: mover.hands + Point(0.75, 0.2) * motion.shove,
+    }
   }
 
   stand(pen, trip, offset, -0.15, 1.0, () => {
+    hands = stance.hands
     sag = if trip.brake.is_on { 0.0 } else { 0.25 }
     pen.curve("#ecd29a", 0.05, hands.pair(), (0.9, hands.y + sag), (tail - offset + 0.3, hands.y))
     draw_mover(pen, stance)
@@ -84,8 +88,8 @@ fn draw_mover(pen: Pen, mover: Mover) {
     pen.placed(Point(0.03, -0.97), () => draw_head(pen, mover))
   })
 
-  elbow = (shoulder + hands) / 2.0 + Point(-0.06, 0.1)
-  pen.line(mover.skin, 0.14, [elbow.pair(), hands.pair()])
+  elbow = (shoulder + mover.hands) / 2.0 + Point(-0.06, 0.1)
+  pen.line(mover.skin, 0.14, [elbow.pair(), mover.hands.pair()])
   pen.line("#e9dfca", 0.18, [shoulder.pair(), elbow.pair()])
 }
 
