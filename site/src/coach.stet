@@ -3,9 +3,9 @@ import ./rules/rig { boards_to_start }
 import ./rules/trip { Trip }
 
 pub fn advice(trip: Trip) -> Text {
-  if trip.is_over() {
-    return if trip.has_arrived() { "Delivered!" } else { "That was the last key." }
-  }
+  if trip.is_delivered() { return "Delivered!" }
+  if trip.has_missed_curtain() { return "Too late. The curtain has gone up." }
+  if trip.is_over() { return "That was the last key." }
 
   rig = trip.rig
   missing = boards_to_start - rig.boards_in_line()

@@ -8,6 +8,7 @@ import ./saved
 
 pub view Hud() {
   live route = game.trip.street.route
+  live length = game.trip.street.length
   live meters_left = game.trip.meters_left()
   live brake = game.trip.brake
 
@@ -26,8 +27,8 @@ pub view Hud() {
       </p>
       <progress
         aria-label="Distance covered"
-        max={@route.length}
-        value={@route.length - F64(@meters_left)}
+        max={@length}
+        value={@length - F64(@meters_left)}
       ></progress>
     </div>
     <div class="tools">

@@ -9,7 +9,7 @@ import ./pen { Pen, ink, ivory }
 const red = "#c8402f"
 
 pub fn draw(pen: Pen, trip: Trip, stretch: Stretch) {
-  (street, finish) = (trip.street, trip.street.route.length)
+  (street, finish) = (trip.street, trip.street.length)
   if stretch.has(-3.6) { pen.placed(spot(street, -3.6, -0.55), () => draw_van(pen)) }
   if stretch.has(finish) {
     pen.placed(spot(street, finish, doorstep), () => draw_hall(pen))

@@ -10,7 +10,15 @@ const overalls = "#2f9c95"
 const cap = "#f0b030"
 
 // A mover is drawn facing right, with his feet at the origin. `reach` is the length of his stride.
-type Mover { skin: Str, girth: F64, lean: F64, step: F64, reach: F64, hands: Point, is_alarmed: Bool }
+type Mover {
+  skin: Str,
+  girth: F64,
+  lean: F64,
+  step: F64,
+  reach: F64,
+  hands: Point,
+  is_alarmed: Bool,
+}
 
 pub fn draw(pen: Pen, trip: Trip, motion: Motion) {
   mover = Mover {

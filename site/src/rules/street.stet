@@ -27,16 +27,21 @@ const clear_run = 16.0
 pub type Street {
   pub readonly route: Route,
   pub readonly seed: Int,
+  pub readonly length: F64,
   pub readonly hazards: List<Hazard>,
   // These two have an entry for each meter, margins included.
   slopes: List<F64>,
   points: List<Point>,
 }
 
-pub fn Street.new(route: Route, seed: Int) -> Street {
+pub fn Street.new(route: Route, seed: Int) -> Street { Street.of_length(route.length, route, seed) }
+
+// The street is as steep and as busy as the route, whatever its length.
+pub fn Street.of_length(length: F64, route: Route, seed: Int) -> Street {
   var rng = random.new(seed)
-  slopes = lay_slopes(route, edit rng)
-  Street { route, seed, hazards: place_hazards(route, edit rng), points: survey(slopes), slopes }
+  slopes = lay_slopes(route, length, edit rng)
+  hazards = place_hazards(route, length, edit rng)
+  Street { route, seed, length, hazards, points: survey(slopes), slopes }
 }
 
 // The road's angle in radians, which is positive downhill.
@@ -68,16 +73,16 @@ pub fn front_door_of(lot: Int) -> F64 {
 type Bend { at: F64, slope: F64 }
 
 // Steep drops take turns with terraces, some of which run a little uphill.
-fn choose_bends(route: Route, edit rng: Rng) -> List<Bend> {
+fn choose_bends(route: Route, length: F64, edit rng: Rng) -> List<Bend> {
   var bends: List<Bend> = [Bend { at: level_run, slope: 0.0 }]
   var at = level_run + 13.0
-  while at < route.length - level_run - 11.0 {
+  while at < length - level_run - 11.0 {
     share = if bends.size % 2 == 1 { 0.7 + 0.3 * rng.float() } else { 0.55 * rng.float() - 0.2 }
     bends.push(Bend { at, slope: share * route.steepest })
     at += 12.0 + 8.0 * rng.float()
   }
 
-  bends.push(Bend { at: route.length - level_run, slope: 0.0 })
+  bends.push(Bend { at: length - level_run, slope: 0.0 })
   bends
 }
 
@@ -88,9 +93,9 @@ fn slope_between(bends: [Bend], distance: F64) -> F64 {
   behind.slope + (ahead.slope - behind.slope) * part * part * (3.0 - 2.0 * part)
 }
 
-fn lay_slopes(route: Route, edit rng: Rng) -> List<F64> {
-  bends = choose_bends(route, edit rng)
-  meters = route.length.to_int_clamped() + 2 * margin
+fn lay_slopes(route: Route, length: F64, edit rng: Rng) -> List<F64> {
+  bends = choose_bends(route, length, edit rng)
+  meters = length.to_int_clamped() + 2 * margin
   List.filled_by(meters, meter => slope_between(bends, F64(meter - margin)))
 }
 
@@ -106,10 +111,10 @@ fn survey(slopes: [F64]) -> List<Point> {
 }
 
 // Hazards are dealt from a shuffled hand of one of each, so every street has all three kinds.
-fn place_hazards(route: Route, edit rng: Rng) -> List<Hazard> {
+fn place_hazards(route: Route, length: F64, edit rng: Rng) -> List<Hazard> {
   var hazards = List<Hazard>(), hand = List<HazardKind>()
   var at = clear_run + 4.0 * rng.float()
-  while at < route.length - clear_run {
+  while at < length - clear_run {
     if hand.is_empty() {
       hand.extend(HazardKind.all)
       rng.shuffle(edit hand)

@@ -5,6 +5,7 @@ import ./boards { BoardId, head_of_line, nose }
 import ./brake { Brake }
 import ./car { Car }
 import ./cat { Cat, Oncoming }
+import ./curtain { Curtain }
 import ./keys { Key, Keys, key_count }
 import ./pose { Pose, Tick }
 import ./rig { Conditions, Rig }
@@ -60,7 +61,9 @@ pub type Trip {
   pub readonly cats: List<Cat>,
   pub readonly cars: List<Car>,
   pub readonly rig: Rig = Rig(),
-  pub readonly keys: Keys = Keys(),
+  pub readonly keys: Keys,
+  // Only a street on a tour has a curtain.
+  pub readonly curtain: Curtain?,
   pub readonly brake: Brake = Brake(),
   pub readonly is_pushing: Bool = false,
   pub readonly tally: Tally = Tally {},
@@ -80,15 +83,20 @@ pub type Trip {
   }
 
 pub fn Trip.new(route: Route, seed: Int) -> Trip {
-  claim result.keys.working() == 88
+  claim result.keys.working() == 88 and result.curtain is none
 
-  street = Street(route, seed)
+  Trip.down(Street(route, seed), Keys(), none)
+}
+
+pub fn Trip.down(take street: Street, keys: Keys, curtain: Curtain?) -> Trip {
   Trip {
     drains: places_of(:drain, street).map(at => Drain { at }),
     cats: places_of(:cat, street).map(at => Cat(front_door_of(lot_at(at)))),
     cars: places_of(:car, street).map(at => Car { at }),
-    rng: random.stream(seed, 1),
+    rng: random.stream(street.seed, 1),
     street,
+    keys,
+    curtain,
   }
 }
 
@@ -96,16 +104,24 @@ fn places_of(kind: HazardKind, street: Street) -> List<F64> {
   street.hazards.filter(hazard => hazard.kind == kind).map(hazard => hazard.at)
 }
 
-pub fn Trip.has_arrived(self) -> Bool { @rig.distance >= @street.route.length }
+pub fn Trip.has_arrived(self) -> Bool { @rig.distance >= @street.length }
+
+pub fn Trip.has_missed_curtain(self) -> Bool { @curtain?.cue == some(:missed) }
+
+// On a tour, a piano that slides to the hall too late or with no keys doesn't count.
+pub fn Trip.is_delivered(self) -> Bool {
+  @has_arrived() and (@curtain is none or (not @has_missed_curtain() and @keys.working() > 0))
+}
 
 pub fn Trip.is_over(self) -> Bool {
-  claim result == (@rig.distance >= @street.route.length or @keys.broken() == 88)
+  claim result
+    == (@rig.distance >= @street.length or @keys.broken() == 88 or @curtain?.cue == some(:missed))
 
-  @has_arrived() or @keys.working() == 0
+  @has_arrived() or @keys.working() == 0 or @has_missed_curtain()
 }
 
 pub fn Trip.meters_left(self) -> Int {
-  (@street.route.length - @rig.distance).ceil().to_int_clamped(low: 0)
+  (@street.length - @rig.distance).ceil().to_int_clamped(low: 0)
 }
 
 pub fn Trip.center_of_mass(self) -> F64 { @cats.sum(cat => cat.pull_on(@rig.distance)) }
@@ -226,13 +242,13 @@ pub fn Trip.shoo(edit self, nuisance: Nuisance) {
 }
 
 pub fn Trip.advance(edit self, seconds: F64, wants_brake: Bool, wants_push: Bool = false) {
-  // Short of the hall, nothing but a crash or the last key takes a rolling piano off its boards.
+  // Short of the hall, only a crash, the last key or the curtain takes a piano off its boards.
   spec was_rolling = old @rig.pose.stance is :level | :tipping | :righting
   claim if was_rolling { @has_cause_for_any_stop(old self) }
 
-  // The count is final once the trip is over. The test of the speed only rules out NaN.
+  // The count and the clock are final once the trip is over. The speed's test only rules out NaN.
   spec was_over = old @is_over() and old @rig.speed >= 0.0
-  claim if was_over { @is_over() and identical(@keys, old @keys) }
+  claim if was_over { @has_ended_as(old self) }
 
   // The piano starts to tip only when its balance point is beyond its supports.
   spec was_tipping = old @rig.pose.stance == :tipping
@@ -244,9 +260,7 @@ pub fn Trip.advance(edit self, seconds: F64, wants_brake: Bool, wants_push: Bool
   count = (seconds / longest_tick).ceil().to_int_clamped(low: 1)
   tick = Tick.of(seconds / F64(count)) else return
   for _ in 0..count {
-    invariant if was_over {
-      @is_over() and identical(@keys, old @keys) and @rig.speed >= 0.0
-    }
+    invariant if was_over { @has_ended_as(old self) and @rig.speed >= 0.0 }
 
     // The prover can find these two by itself, but only by a long search.
     invariant if was_rolling { @has_cause_for_any_stop(old self) }
@@ -256,7 +270,17 @@ pub fn Trip.advance(edit self, seconds: F64, wants_brake: Bool, wants_push: Bool
 
     // The brake wins for as long as it's held, even once it has overheated.
     @is_pushing = wants_push and not wants_brake and @rig.is_rolling()
+
+    // The clock goes first, so that a step which would end after the curtain is never rolled.
+    if not @is_over() { @run_clock(tick) }
     if @is_over() { @unload(tick) } else { @roll(tick) }
+  }
+}
+
+fn Trip.run_clock(edit self, seconds: Tick) {
+  if edit @curtain is some(curtain) {
+    step = Duration.from_float_seconds(seconds) else panic("a tick is a short time")
+    curtain.advance(step, @rig.is_rolling())
   }
 }
 
@@ -274,12 +298,17 @@ spec fn stay_slammed(earlier: [Car], later: [Car]) -> Bool {
   }
 }
 
+spec fn Trip.has_ended_as(self, earlier: Trip) -> Bool {
+  @is_over() and identical(@keys, earlier.keys) and identical(@curtain, earlier.curtain)
+}
+
 spec fn Trip.has_cause_for_any_tipping(self) -> Bool {
   @rig.pose.stance != :tipping or is_beyond(@rig.balance, @rig.pose.end, @rig.boards)
 }
 
 spec fn Trip.has_cause_for_any_stop(self, earlier: Trip) -> Bool {
-  is_on_its_way = @rig.distance < @street.route.length and @keys.working() > 0
+  is_on_its_way =
+    @rig.distance < @street.length and @keys.working() > 0 and not @has_missed_curtain()
   @rig.pose.stance is :level | :tipping | :righting
     or @tally.crashes > earlier.tally.crashes
     or not is_on_its_way
@@ -338,7 +367,7 @@ fn Trip.roll(edit self, seconds: Tick) {
   @cross_drains()
   @pass_cars(seconds)
   @meet_cats(seconds)
-  if @has_arrived() { @events.push(:arrived) }
+  if @is_delivered() { @events.push(:arrived) }
   if @is_over() { @release(:on_the_road(0.0, 0.5)) }
 }
 

@@ -469,6 +469,67 @@ test "a board that's fed saves a teetering piano, even if the queue was shuffled
   expect trip.tally.crashes == 0 and trip.tally.saves == 1
 }
 
+// Sets out down a street that has no hazards, with the movers still waiting for a board.
+fn against_the_clock(allowed: Duration) -> Trip {
+  Trip { ..Trip.down(Street(:adagio, 1), Keys(), Curtain(allowed)), drains: [], cats: [], cars: [] }
+}
+
+fn Trip.time_left(self) -> Duration { @curtain?.left else panic("this trip has a curtain") }
+
+test "the clock waits for the movers to let go, and then runs even if the brake holds the piano" {
+  var trip = against_the_clock(70s)
+  trip.advance(30.0, false)
+  trip.feed_one()
+  trip.roll_until(it => it.events.has(:set_off))
+  expect trip.time_left() == 70s
+  trip.advance(2.0, true)
+  expect trip.time_left() == 68s and trip.rig.distance == 0.0
+}
+
+test "the clock runs through a crash, and the wait for three boards" {
+  var trip = against_the_clock(70s)
+  trip.feed_one()
+  trip.roll_until(it => it.tally.crashes == 1)
+  at_the_crash = trip.time_left()
+  trip.advance(4.0, false)
+  expect trip.rig.pose.stance == :carried and trip.time_left() == at_the_crash - 4s
+  trip.advance(70.0, false)
+  expect trip.is_over() and trip.has_missed_curtain() and trip.time_left() == 0s
+}
+
+test "the clock warns of its last ten seconds" {
+  expect not Curtain(10s + 1us).is_close() and Curtain(10s).is_close()
+}
+
+fn raced(allowed: Duration) -> Trip {
+  var trip = against_the_clock(allowed)
+  trip.tend_until(it => it.is_over())
+  trip.advance(3.0, false)
+  trip
+}
+
+test "arriving exactly at zero is on time, but sliding in any later isn't" {
+  needed = 70s - raced(70s).time_left()
+  punctual = raced(needed)
+  expect punctual.is_delivered() and punctual.time_left() == 0s and punctual.events.has(:arrived)
+  for shortfall in [1us, 100ms] {
+    late = raced(needed - shortfall)
+    expect late.has_arrived() and late.has_missed_curtain()
+    expect not late.is_delivered() and not late.events.has(:arrived)
+  }
+}
+
+test "a piano that loses its last key and skids to the hall is delivered, except on a tour" {
+  for start in [under_way(), against_the_clock(70s)] {
+    var trip = Trip { ..start, cars: [Car { at: 121.4 }] }
+    for _ in 0..83 { _ = trip.keys.break_near(0) }
+    trip.tend_until(it => it.is_over())
+    trip.advance(3.0, false)
+    expect trip.has_arrived() and trip.keys.working() == 0
+    expect trip.is_delivered() == (trip.curtain is none)
+  }
+}
+
 // The narrowest window shows the road from the broom to six meters ahead.
 fn is_in_view(board: Board) -> Bool { -4.5 <= board.offset <= 6.0 and 0.0 <= board.lane <= 1.0 }
 
