@@ -58,6 +58,16 @@ pub fn Keys.break_near(edit self, aim: Key) -> Key? {
   nearest
 }
 
+// Mends the lowest `count` of the broken keys.
+pub fn Keys.mend_lowest(edit self, count: Size) {
+  require count <= @broken()
+
+  for _ in 0..count {
+    lowest = @is_intact.find(false) else panic("a key is still broken")
+    @is_intact[lowest] = true
+  }
+}
+
 pub fn is_black(key: Key) -> Bool { key % 12 is 1 | 4 | 6 | 9 | 11 }
 
 // A key's place and width on the keyboard are measured in white keys.
