@@ -42,6 +42,9 @@ footer.hud { bottom: 0; align-items: center; }
 .gauge p { display: flex; gap: 0.4rem; justify-content: space-between; align-items: baseline; margin: 0 0 0.15rem; font-size: 0.85rem; white-space: nowrap; }
 .gauge b { font-size: 1.35rem; }
 .gauge progress { display: block; width: 100%; margin: 0.6rem 0; }
+.gauge.tour { align-self: stretch; padding-bottom: 0.3rem; }
+.gauge.tour p + p { font-weight: 700; }
+.gauge.hurry { background: var(--felt); color: var(--ivory); }
 
 .keyboard { position: relative; height: 1.3rem; overflow: hidden; border: 1px solid var(--ink); border-radius: 3px; background: var(--ink); }
 .keyboard > * { position: absolute; top: 0; height: 100%; background: white; box-shadow: inset -0.5px 0 #0008; }
@@ -120,4 +123,9 @@ dialog h2 { font: bold 1.8rem/1.1 var(--font-heading); }
   .title-card { top: 1rem; right: 50%; translate: 50% 0; width: min(26rem, 92vw); }
   footer.hud { flex-direction: column-reverse; align-items: start; padding-right: 0.8rem; }
   .tools { flex-direction: column-reverse; }
+
+  /* A third gauge goes in a row of its own. */
+  header.hud:has(.tour) { display: grid; grid-template-columns: 1fr 1fr auto; }
+  header.hud .tools { grid-area: 1 / 3 / 3; }
+  .gauge.tour { grid-area: 2 / 1 / 3 / 3; }
 }

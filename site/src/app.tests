@@ -40,6 +40,24 @@ test "a link offers its street, and a damaged link is ignored" {
   }
 }
 
+test "a link offers its tour, unless there's no such tour" {
+  set_time_limit(2m)
+  tab = open_tab("/")
+  for number in ["1", "42", "9999"] {
+    tab.visit("/?tour={number}")
+    expect tab.texts(css(".route.primary > *")) == ["Go on tour", "No. {number}, from your link"]
+  }
+
+  for number in ["0", "10000", "abc", ""] {
+    tab.visit("/?tour={number}")
+    expect tab.texts(css(".route.primary b")) == ["Adagio Avenue"]
+    expect tab.texts(css(".route:nth-child(4) > *")) == ["Go on tour", "Beat the clock, for money"]
+  }
+
+  tab.click(css(".route b", text: "Go on tour"))
+  expect tab.texts(css(".gauge b")) == ["88", "120 m", "70.0 s"]
+}
+
 test "the bar goes from green to amber to red, and then a crash costs seven keys" {
   set_time_limit(2m)
   tab = start_game()

@@ -6,9 +6,11 @@ import ./layout
 import ./motion { Motion }
 import ./rules/boards { BoardId }
 import ./rules/glove { Glove, trip_in_progress }
+import ./rules/itinerary { TourNumber }
 import ./rules/music
 import ./rules/point { Point }
 import ./rules/street { Route }
+import ./rules/tour { Tour }
 import ./rules/trip { Drop, Event, Nuisance, Trip }
 import ./saved
 import ./sound
@@ -20,12 +22,16 @@ pub var trip = trip_in_progress()
 pub var motion = Motion(@trip)
 pub var effects = Effects()
 
+// The tour that the trip is part of, if it isn't a single one.
+pub var tour: Tour? = none
+
 // The glove appears when the keyboard is used, and goes when the pointer takes over. Behind the
 // title card, it plays by itself.
 pub var glove: Glove? = Glove {}
 
-// The street that the page's link names, until it has been played.
+// The street or the tour that the page's link names, until it has been played.
 pub var invitation = address.from_link()
+pub var tour_invitation = address.tour_from_link()
 
 var window_size = Window.size()
 
@@ -47,7 +53,12 @@ task follow_window {
 task finish {
   run while @phase == :playing and @trip.is_over()
 
-  saved.record(@trip.street.route, @trip.keys.working())
+  if edit @tour is some(tour) {
+    tour.settle(@trip)
+  } else {
+    saved.record(@trip.street.route, @trip.keys.working())
+  }
+
   await sleep(1.5s)
   @phase = :finished
 }
@@ -62,19 +73,31 @@ pub fn start(route: Route) {
   }
 }
 
+pub fn start_tour() {
+  sound.wake()
+  play_tour(@tour_invitation.take() else address.any_tour())
+}
+
 pub fn current_address() -> Address {
   Address { route: @trip.street.route, seed: @trip.street.seed }
 }
 
-pub fn retry() { play(current_address()) }
+pub fn retry() {
+  if @tour?.number is some(number) { play_tour(number) } else { play(current_address()) }
+}
 
 pub fn play(street: Address) { begin(:playing, Trip(street.route, street.seed), none) }
 
+pub fn play_tour(number: TourNumber) { set_out(Tour(number)) }
+
+fn set_out(take on_tour: Tour) { begin(:playing, on_tour.new_trip(), none, new_tour: on_tour) }
+
 pub fn show_title() { begin(:title, trip_in_progress(), Glove {}) }
 
-fn begin(first_phase: Phase, take new_trip: Trip, new_glove: Glove?) {
+fn begin(first_phase: Phase, take new_trip: Trip, new_glove: Glove?, take new_tour: Tour? = none) {
   @phase = first_phase
   @trip = new_trip
+  @tour = new_tour
   @glove = new_glove
   @motion = Motion(@trip)
   @effects = Effects()

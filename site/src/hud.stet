@@ -4,6 +4,8 @@ import ./coach
 import ./controls { Effort }
 import ./game
 import ./keyboard { Keyboard }
+import ./rules/curtain { Curtain }
+import ./rules/tour { Tour }
 import ./saved
 
 pub view Hud() {
@@ -23,7 +25,9 @@ pub view Hud() {
     <div class="gauge">
       <p class="distance">
         <span><b>"{@meters_left} m"</b>" to go"</span>
-        <span class="wide-only">{@route.title}</span>
+        <span class="wide-only">
+          if game.tour is some(tour) { "Tour No. {tour.number}" } else { {@route.title} }
+        </span>
       </p>
       <progress
         aria-label="Distance covered"
@@ -31,6 +35,9 @@ pub view Hud() {
         value={@length - F64(@meters_left)}
       ></progress>
     </div>
+    if game.tour is some(tour) and game.trip.curtain is some(curtain) {
+      <TourGauge tour={tour} curtain={curtain}/>
+    }
     <div class="tools">
       <button
         class="icon"
@@ -55,6 +62,21 @@ pub view Hud() {
     </div>
     <p class="coach" role="status">{coach.advice(game.trip)}</p>
   </footer>
+}
+
+view TourGauge(tour: Tour, curtain: Curtain) {
+  // This rounds down, as the fee does.
+  live tenths = curtain.left / 100ms
+
+  <div class="gauge tour" class.hurry={curtain.is_close()}>
+    <p>
+      <span role="timer"><b>"{@tenths / 10}.{@tenths % 10} s"</b>" left"</span>
+      <strong role="alert">
+        if curtain.is_close() { "Hurry!" }
+      </strong>
+    </p>
+    <p><span>"Hall {tour.hall()}"</span><span>"Purse ${tour.purse}"</span></p>
+  </div>
 }
 
 view EffortButton(effort: Effort, is_on: Bool, children: view()) {

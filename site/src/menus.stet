@@ -12,6 +12,8 @@ table blurb(route: Route) -> Str {
   :presto  => "You'll want the brake"
 }
 
+live is_tour_suggested = game.invitation is none and game.tour_invitation is not none
+
 pub view TitleCard() {
   <section class="title-card">
     <h1>"Piano " <em>"on"</em> " Skateboards"</h1>
@@ -22,6 +24,7 @@ pub view TitleCard() {
     </p>
     <div class="routes">
       for route in Route.all { <RouteButton route={route}/> }
+      <TourButton/>
     </div>
     <p class="keys-help">
       for (keys, label) in [
@@ -35,7 +38,7 @@ pub view TitleCard() {
 }
 
 view RouteButton(route: Route) {
-  live is_suggested = route == (game.invitation?.route else Route.adagio)
+  live is_suggested = not @is_tour_suggested and route == (game.invitation?.route else Route.adagio)
 
   <button
     class="route"
@@ -52,6 +55,24 @@ view RouteButton(route: Route) {
       }
     </small>
     if saved.best_on(route) is some(best) { <span class="best">"Best: {best}"</span> }
+  </button>
+}
+
+view TourButton() {
+  <button
+    class="route"
+    class.primary={@is_tour_suggested}
+    autofocus={@is_tour_suggested}
+    on.click={game.start_tour()}
+  >
+    <b>"Go on tour"</b>
+    <small>
+      if game.tour_invitation is some(number) {
+        "No. {number}, from your link"
+      } else {
+        "Beat the clock, for money"
+      }
+    </small>
   </button>
 }
 

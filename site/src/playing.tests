@@ -14,6 +14,20 @@ pub fn start_game() -> BrowserTab {
   tab
 }
 
+// A tour is played on an upright phone, where a meter is 31.3 pixels.
+pub fn start_tour() -> BrowserTab {
+  tab = open_blank_tab()
+  tab.resize(360, 640)
+  tab.add_touch_screen()
+  tab.set_frame_rate(10)
+  tab.visit("/?tour=42")
+  tab.press("enter")
+  wait(200ms)
+  tab
+}
+
+pub fn tour_gauge(tab: BrowserTab) -> List<Text> { tab.texts(css(".gauge.tour span")) }
+
 // Reads the canvas, as in "#ff6b81".
 pub fn color(tab: BrowserTab, x: F64, y: F64) -> Text {
   pixel = tab.color_at(css("canvas"), x, y)
