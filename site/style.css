@@ -88,6 +88,14 @@ dialog h2 { font: bold 1.8rem/1.1 var(--font-heading); }
 .tally dt { margin: 0; font-size: 0.8rem; }
 .tally dd { margin: 0; font-size: 1.4rem; font-weight: 700; }
 
+/* A tour's halls and its last card */
+.tour-card { padding-inline: 1rem; }
+.tour-card :is(.docket, .tally) { margin-block: 0 0.5rem; }
+.purse { color: var(--red); }
+.tuner { align-items: center; padding-block: 0.5rem; border-block: 1px solid #2b223333; outline: none; }
+.tuner p { width: 100%; margin: 0; font-size: 0.9rem; }
+.choices small { color: inherit; }
+
 @media (hover: none) {
   .keys-help, dl.shortcuts { display: none; }
 }
@@ -96,6 +104,8 @@ dialog h2 { font: bold 1.8rem/1.1 var(--font-heading); }
   .title-card { gap: 0.6rem; padding: 0.9rem 1rem; font-size: 0.85rem; }
   h1 { font-size: 1.7rem; }
   .route { padding-block: 0.3rem; }
+  .route small { font-size: 0.8rem; line-height: 1.2; }
+  .tour-card .choices button { padding-inline: 0.6rem; font-size: 0.9rem; }
   .route b, .gauge b { font-size: 1rem; }
   .gauge p { font-size: 0.75rem; }
   .coach { font-size: 0.85rem; }
@@ -106,6 +116,15 @@ dialog h2 { font: bold 1.8rem/1.1 var(--font-heading); }
   .results { padding-block: 0.5rem 0.7rem; }
   .results > *, .results :is(.keyboard, .recital, .verdict) { margin-block: 0 0.25rem; }
   .tally dd { font-size: 1.1rem; }
+  .title-card { gap: 0.4rem; padding-block: 0.5rem; line-height: 1.25; }
+  .routes { gap: 0.25rem; }
+  .route { min-height: 0; padding-block: 0.15rem; }
+}
+
+/* On a phone that's held sideways, a tour's money goes beside the count. */
+@media (max-height: 32rem) and (orientation: landscape) {
+  .tour-card { display: grid; grid-template-columns: 4fr 5fr; gap: 0 1rem; align-items: center; }
+  .tour-card > .choices { grid-column: 1 / 3; }
 }
 
 /* Where there's room, the advice is centered in the window. */

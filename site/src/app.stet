@@ -5,6 +5,7 @@ import ./controls
 import ./draw/pen { Pen }
 import ./draw/scene
 import ./game
+import ./hall { Hall }
 import ./hud { Hud }
 import ./menus { PauseMenu, TitleCard }
 import ./results { Results }
@@ -26,7 +27,13 @@ view Page() {
     if game.phase is :playing | :paused { <Hud/> }
     if game.phase == :title { <TitleCard/> }
     if game.phase == :paused { <PauseMenu/> }
-    if game.phase == :finished { <Results/> }
+    if game.phase == :finished {
+      if game.tour is some(tour) and tour.stage == :at_the_hall {
+        <Hall tour={tour}/>
+      } else {
+        <Results/>
+      }
+    }
     <toasts.ToastList/>
   </main>
 }
@@ -47,6 +54,7 @@ fn animate(canvas: HTMLCanvasElement) {
       Pen { context },
       game.shaken_camera(),
       game.trip,
+      game.piano_keys,
       game.motion,
       game.effects,
       game.glove,

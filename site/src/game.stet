@@ -39,8 +39,12 @@ pub live camera =
   Camera(F64(@window_size.0), F64(@window_size.1), @trip.street.point_at(@trip.rig.distance))
 
 // The trip changes in every frame, but a view that reads only this is left alone until a key
-// breaks.
-pub live piano_keys = @trip.keys
+// breaks. Between a tour's streets, the tour has the piano.
+pub live piano_keys = if @tour is some(tour) and tour.stage != :on_the_road {
+  tour.keys
+} else {
+  @trip.keys
+}
 
 task follow_window {
   loop {
@@ -89,6 +93,20 @@ pub fn retry() {
 pub fn play(street: Address) { begin(:playing, Trip(street.route, street.seed), none) }
 
 pub fn play_tour(number: TourNumber) { set_out(Tour(number)) }
+
+pub fn mend(count: Size) {
+  if edit @tour is some(tour) { tour.mend(count) }
+}
+
+pub fn go_to_next_hall() {
+  var onward = copy @tour else return
+  onward.move_on()
+  set_out(onward)
+}
+
+pub fn end_tour() {
+  if edit @tour is some(tour) { tour.end() }
+}
 
 fn set_out(take on_tour: Tour) { begin(:playing, on_tour.new_trip(), none, new_tour: on_tour) }
 

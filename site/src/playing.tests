@@ -26,6 +26,23 @@ pub fn start_tour() -> BrowserTab {
   tab
 }
 
+// Pushes all the way down a street, and ignores its doors.
+pub fn push_to_the_end(tab: BrowserTab) {
+  tab.key_down("down")
+  finish_trip(tab, 500ms)
+  tab.key_up("down")
+}
+
+// Checks that a card needs no scrolling to show its last button, on a phone held either way.
+pub fn expect_to_fit(tab: BrowserTab, card: Str, last_button: Str) {
+  for (width, height) in [(640, 320), (740, 360), (360, 640)] {
+    tab.resize(width, height)
+    (outer, button) = (tab.bounding_box(css(card)), tab.bounding_box(css(last_button)))
+    expect outer.y >= 0.0 and button.y + button.height < outer.y + outer.height <= F64(height)
+    expect not tab.overflows_horizontally(css(card))
+  }
+}
+
 pub fn tour_gauge(tab: BrowserTab) -> List<Text> { tab.texts(css(".gauge.tour span")) }
 
 // Reads the canvas, as in "#ff6b81".

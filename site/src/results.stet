@@ -51,11 +51,14 @@ fn copy_link() {
 }
 
 // Tries each key from bottom to top, and then leaves the keyboard to the player.
-view Count() {
-  var counted = 0
+pub view Count(outcome: Str = "survived") {
+  var tried = 0
   var pressed: Key? = none
   var is_counting = true
   live working = game.piano_keys.working()
+
+  // A key that has been tried may be mended while the count goes on.
+  live counted = List.filled_by(@tried, key => game.piano_keys.works(key)).count(works => works)
 
   fn strike(key: Key) {
     @pressed = key
@@ -65,7 +68,7 @@ view Count() {
   task count_keys {
     for key in 0..key_count {
       strike(key)
-      if game.piano_keys.works(key) { @counted += 1 }
+      @tried += 1
       await sleep(25ms)
     }
 
@@ -85,8 +88,8 @@ view Count() {
   }
 
   // The heading takes the focus, so that a Space that was meant for the brake presses nothing.
-  <h2 tabindex="-1" autofocus aria-label="{@working} of {key_count} keys survived">
-    <b>"{@counted}"</b>" of {key_count} keys survived"
+  <h2 tabindex="-1" autofocus aria-label="{@working} of {key_count} keys {outcome}">
+    <b>"{@counted}"</b>" of {key_count} keys {outcome}"
   </h2>
   <p class="verdict">
     if @is_counting { "Counting…" } else { {verdict(@working)} }

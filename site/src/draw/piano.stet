@@ -16,14 +16,14 @@ const brass = "#f0c05a"
 // The plumb line turns amber when the balance point is this close to the end of the supports.
 const narrow_margin = 0.45
 
-pub fn draw(pen: Pen, trip: Trip, hoist: F64) {
+pub fn draw(pen: Pen, trip: Trip, keys: Keys, hoist: F64) {
   pose = trip.rig.pose
   on_the_road(pen, trip, () => {
     pen.placed(Point(pose.pivot, -board_height - hoist), angle: pose.angle(), () => {
       pen.placed(Point(-pose.pivot, 0.0), () => {
         draw_case(pen)
         draw_music(pen)
-        draw_keyboard(pen, trip.keys)
+        draw_keyboard(pen, keys)
         if trip.rig.is_rolling() { draw_plumb_line(pen, trip) }
       })
     })

@@ -4,6 +4,7 @@ import ../camera { Camera, Stretch }
 import ../effects { Effects }
 import ../motion { Motion }
 import ../rules/glove { Glove }
+import ../rules/keys { Keys }
 import ../rules/trip { Trip }
 import ./cars
 import ./cats
@@ -18,13 +19,21 @@ import ./road
 import ./skateboards
 import ./sky { daylight_on }
 
-pub fn draw(pen: Pen, camera: Camera, trip: Trip, motion: Motion, effects: Effects, glove: Glove?) {
+pub fn draw(
+  pen: Pen,
+  camera: Camera,
+  trip: Trip,
+  keys: Keys,
+  motion: Motion,
+  effects: Effects,
+  glove: Glove?,
+) {
   aim(pen, camera)
   draw_scenery(pen, camera, trip)
   draw_street_life(pen, camera.stretch(trip.rig.distance), trip, motion)
   piano.draw_footing(pen, trip)
   movers.draw(pen, trip, motion)
-  piano.draw(pen, trip, motion.hoist)
+  piano.draw(pen, trip, keys, motion.hoist)
   if not trip.is_over() {
     guides.draw_slot(pen, trip, motion.hand)
     guides.draw_arrow(pen, trip, motion.clock)
