@@ -94,6 +94,9 @@ dialog h2 { font: bold 1.8rem/1.1 var(--font-heading); }
 .purse { color: var(--red); }
 .tuner { align-items: center; padding-block: 0.5rem; border-block: 1px solid #2b223333; outline: none; }
 .tuner p { width: 100%; margin: 0; font-size: 0.9rem; }
+.tour-card .ending { display: flex; flex-wrap: wrap; gap: 0 0.6rem; justify-content: space-between; margin: 0 0 0.3rem; font: bold 1.05rem var(--font-heading); }
+.ledger { max-height: max(100dvh - 30rem, 6rem); }
+.ledger :is(th, td) { height: auto; padding: 0.15rem 0.5rem; background: var(--ivory); }
 .choices small { color: inherit; }
 
 @media (hover: none) {
@@ -124,6 +127,7 @@ dialog h2 { font: bold 1.8rem/1.1 var(--font-heading); }
 /* On a phone that's held sideways, a tour's money goes beside the count. */
 @media (max-height: 32rem) and (orientation: landscape) {
   .tour-card { display: grid; grid-template-columns: 4fr 5fr; gap: 0 1rem; align-items: center; }
+  .ledger { max-height: calc(100dvh - 10rem); }
   .tour-card > .choices { grid-column: 1 / 3; }
 }
 

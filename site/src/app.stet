@@ -4,6 +4,7 @@ import widgets/toasts
 import ./controls
 import ./draw/pen { Pen }
 import ./draw/scene
+import ./finale { Finale }
 import ./game
 import ./hall { Hall }
 import ./hud { Hud }
@@ -28,8 +29,12 @@ view Page() {
     if game.phase == :title { <TitleCard/> }
     if game.phase == :paused { <PauseMenu/> }
     if game.phase == :finished {
-      if game.tour is some(tour) and tour.stage == :at_the_hall {
-        <Hall tour={tour}/>
+      if game.tour is some(tour) {
+        if tour.stage is :ended(ending) {
+          <Finale tour={tour} ending={ending}/>
+        } else {
+          <Hall tour={tour}/>
+        }
       } else {
         <Results/>
       }

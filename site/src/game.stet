@@ -57,14 +57,18 @@ task follow_window {
 task finish {
   run while @phase == :playing and @trip.is_over()
 
-  if edit @tour is some(tour) {
-    tour.settle(@trip)
-  } else {
-    saved.record(@trip.street.route, @trip.keys.working())
-  }
-
+  if edit @tour is some(tour) { tour.settle(@trip) }
+  record_score()
   await sleep(1.5s)
   @phase = :finished
+}
+
+// A tour counts only once it has ended, and never toward a route's best.
+fn record_score() {
+  match @tour {
+    none => saved.record(@trip.street.route, @trip.keys.working())
+    some(played) => if played.stage is :ended(_) { saved.record_purse(played.purse) }
+  }
 }
 
 pub fn start(route: Route) {
@@ -106,6 +110,7 @@ pub fn go_to_next_hall() {
 
 pub fn end_tour() {
   if edit @tour is some(tour) { tour.end() }
+  record_score()
 }
 
 fn set_out(take on_tour: Tour) { begin(:playing, on_tour.new_trip(), none, new_tour: on_tour) }

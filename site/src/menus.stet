@@ -73,6 +73,7 @@ view TourButton() {
         "Beat the clock, for money"
       }
     </small>
+    if saved.best_purse is some(best) { <span class="best">"Best: ${best}"</span> }
   </button>
 }
 

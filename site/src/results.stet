@@ -35,16 +35,15 @@ pub view Results() {
         "New street"
       </button>
       <button on.click={game.retry()}>"Same street"</button>
-      <button on.click={await copy_link()}>"Copy link"</button>
+      <button on.click={await copy_link(@street.link(), "street")}>"Copy link"</button>
       <button on.click={game.show_title()}>"Menu"</button>
     </div>
   </dialog.AlertDialog>
 }
 
-fn copy_link() {
-  link = game.current_address().link()
+pub fn copy_link(link: Text, subject: Text) {
   if await Clipboard.write(link) {
-    toasts.show("Copied. Whoever opens it gets this very street.", kind: :success)
+    toasts.show("Copied. Whoever opens it gets this very {subject}.", kind: :success)
   } else {
     toasts.show("This browser wouldn't copy it. The link is {link}", kind: :error, duration: 20s)
   }
