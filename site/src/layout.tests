@@ -1,0 +1,47 @@
+import ./rules/boards { from_the_back }
+
+// Pushes down a Presto street on an upright phone. A warning that has hung in the window for a
+// whole second is tapped, this many meters too high. Gives the trip, and its top speed at a
+// warning.
+fn push_and_tap(seed: Int, miss: F64) -> (Trip, F64) {
+  var trip = Trip(:presto, seed), top_speed = 0.0
+  var ticks_shown = List.filled(trip.cars.size, 0)
+  while not trip.is_over() {
+    if from_the_back(trip.rig.boards, :loose).first() is some(id) {
+      trip.grab(id)
+      trip.release(:at_the_nose)
+    }
+
+    trip.advance(0.01, false, wants_push: true)
+    phone = Camera(360.0, 640.0, beside_piano(trip, 0.0))
+    for nuisance in trip.nuisances() {
+      :door(i) = nuisance else continue
+      warning = warning_spot(trip, phone, nuisance)
+
+      // It's 47 pixels by 18, and has to be below the gauges and above the advice.
+      pixel = phone.anchor + (warning - phone.focus) * phone.scale
+      expect 24.0 < pixel.x < 336.0 and 155.0 < pixel.y < 495.0
+
+      top_speed = max(top_speed, trip.rig.speed)
+      ticks_shown[i] += 1
+      if ticks_shown[i] <= 100 { continue }
+      if nuisance_near(trip, phone, warning - Point(0.0, miss)) is some(tapped) {
+        trip.shoo(tapped)
+      }
+    }
+  }
+
+  (trip, top_speed)
+}
+
+test "at top speed, a door's warning can be tapped for a second, and missing it costs five keys" {
+  set_time_limit(2m)
+  var top_speed = 0.0
+  for seed in 1..=40 {
+    ((tapped, speed), (missed, _)) = (push_and_tap(seed, 0.0), push_and_tap(seed, 5.0))
+    expect tapped.keys.working() == 88 and missed.keys.broken() == 5 * missed.cars.size
+    top_speed = max(top_speed, speed)
+  }
+
+  expect top_speed > 8.5
+}
