@@ -12,8 +12,18 @@ table route_to(hall: Int) -> Route {
   else => :presto
 }
 
-// No two streets share a seed, on the same tour or on different ones.
 pub fn seed_for(tour: TourNumber, hall: Int) -> Int { tour + highest_tour * hall }
+
+pub proof fn no_two_streets_share_a_seed(
+  tour: TourNumber,
+  hall: Int,
+  other_tour: TourNumber,
+  other_hall: Int,
+) {
+  claim if seed_for(tour, hall) == seed_for(other_tour, other_hall) {
+    tour == other_tour and hall == other_hall
+  }
+}
 
 pub fn street_to(tour: TourNumber, hall: Int) -> Street {
   Street.of_length(street_length, route_to(hall), seed_for(tour, hall))

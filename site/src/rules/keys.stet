@@ -39,6 +39,15 @@ pub spec fn Keys.has_none_mended(self, earlier: Keys) -> Bool {
   }
 }
 
+// This many more keys work, and they're the lowest of those that were broken.
+pub spec fn Keys.has_regained(self, count: Int, earlier: Keys) -> Bool {
+  @working() == earlier.working() + count and earlier.has_none_mended(self) and every key: Key {
+    if @works(key) and not earlier.works(key) {
+      every lower in 0..key { @works(lower) }
+    }
+  }
+}
+
 // Breaks the working key that's nearest to `aim`, and returns it.
 pub fn Keys.break_near(edit self, aim: Key) -> Key? {
   claim (result is none) == (old @working() == 0)
@@ -61,6 +70,7 @@ pub fn Keys.break_near(edit self, aim: Key) -> Key? {
 // Mends the lowest `count` of the broken keys.
 pub fn Keys.mend_lowest(edit self, count: Size) {
   require count <= @broken()
+  claim @has_regained(count, old self)
 
   for _ in 0..count {
     lowest = @is_intact.find(false) else panic("a key is still broken")

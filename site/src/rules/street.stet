@@ -24,10 +24,12 @@ pub const doorstep = -1.3
 const level_run = 6.0
 const clear_run = 16.0
 
+pub type Length = F64 where it >= 0.0
+
 pub type Street {
   pub readonly route: Route,
   pub readonly seed: Int,
-  pub readonly length: F64,
+  pub readonly length: Length,
   pub readonly hazards: List<Hazard>,
   // These two have an entry for each meter, margins included.
   slopes: List<F64>,
@@ -37,7 +39,7 @@ pub type Street {
 pub fn Street.new(route: Route, seed: Int) -> Street { Street.of_length(route.length, route, seed) }
 
 // The street is as steep and as busy as the route, whatever its length.
-pub fn Street.of_length(length: F64, route: Route, seed: Int) -> Street {
+pub fn Street.of_length(length: Length, route: Route, seed: Int) -> Street {
   var rng = random.new(seed)
   slopes = lay_slopes(route, length, edit rng)
   hazards = place_hazards(route, length, edit rng)

@@ -81,6 +81,8 @@ pub type Trip {
   claim every pub method {
     @has_paid_for_mishaps_since(old self) and stay_slammed(old @cars, @cars)
   }
+  // No move puts time back on the clock, or undoes a missed curtain.
+  claim every pub method { has_gained_no_time(old @curtain, @curtain) }
 
 pub fn Trip.new(route: Route, seed: Int) -> Trip {
   claim result.keys.working() == 88 and result.curtain is none
@@ -254,6 +256,9 @@ pub fn Trip.advance(edit self, seconds: F64, wants_brake: Bool, wants_push: Bool
   spec was_tipping = old @rig.pose.stance == :tipping
   claim was_tipping or @has_cause_for_any_tipping()
 
+  // No push begins unless it's asked for, or while the brake is held.
+  claim if @is_pushing and not old @is_pushing { wants_push and not wants_brake }
+
   // Time alone takes hold of no board.
   claim @grip is none or @grip == old @grip
 
@@ -278,6 +283,9 @@ pub fn Trip.advance(edit self, seconds: F64, wants_brake: Bool, wants_push: Bool
 }
 
 fn Trip.run_clock(edit self, seconds: Tick) {
+  claim identical(self, Trip { ..old self, curtain: @curtain })
+  claim has_gained_no_time(old @curtain, @curtain)
+
   if edit @curtain is some(curtain) {
     step = Duration.from_float_seconds(seconds) else panic("a tick is a short time")
     curtain.advance(step, @rig.is_rolling())
@@ -286,6 +294,12 @@ fn Trip.run_clock(edit self, seconds: Tick) {
 
 // A piano that was pushed takes meters to stop, and a cat on its lid goes with it.
 fn Trip.unload(edit self, seconds: Tick) {
+  claim identical(self, Trip { ..old self, rig: @rig, cats: @cats })
+  claim @rig.pose.stance == :carried and has_not_gone_back(old @rig.distance, @rig.distance)
+  claim if old @rig.speed >= 0.0 {
+    @rig.speed >= 0.0 and (@has_arrived() or not old @has_arrived())
+  }
+
   @rig.unload(seconds)
   for edit cat in @cats {
     if cat.mood == :riding { cat.at += @rig.speed * seconds }
@@ -296,6 +310,13 @@ spec fn stay_slammed(earlier: [Car], later: [Car]) -> Bool {
   later.size == earlier.size and every i, car in earlier {
     if car.door == :slammed { later[i].door == :slammed }
   }
+}
+
+spec fn has_gained_no_time(earlier: Curtain?, later: Curtain?) -> Bool {
+  before = earlier else return later is none
+  later is some(after)
+    and after.left <= before.left
+    and (before.cue != :missed or after.cue == :missed)
 }
 
 spec fn Trip.has_ended_as(self, earlier: Trip) -> Bool {
