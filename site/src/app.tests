@@ -51,7 +51,7 @@ test "a link offers its tour, unless there's no such tour" {
   for number in ["0", "10000", "abc", ""] {
     tab.visit("/?tour={number}")
     expect tab.texts(css(".route.primary b")) == ["Adagio Avenue"]
-    expect tab.texts(css(".route:nth-child(4) > *")) == ["Go on tour", "Beat the clock, for money"]
+    expect tab.texts(css(".route:nth-child(4) > *")) == ["Go on tour", "Race for the money"]
   }
 
   tab.click(css(".route b", text: "Go on tour"))

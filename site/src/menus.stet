@@ -70,7 +70,7 @@ view TourButton() {
       if game.tour_invitation is some(number) {
         "No. {number}, from your link"
       } else {
-        "Beat the clock, for money"
+        "Race for the money"
       }
     </small>
     if saved.best_purse is some(best) { <span class="best">"Best: ${best}"</span> }
