@@ -1,6 +1,6 @@
 # Piano on Skateboards
 
-The movers forgot their dolly, so an upright piano is riding down to the concert hall on five loose skateboards. Get it there with as many of its 88 keys as you can. It plays Grieg as it rolls, faster on the hills, and each broken key goes clunk.
+The movers forgot their dolly, so an upright piano is riding down to the concert hall on five loose skateboards. Get it there with as many of its 88 keys as you can. It plays Grieg as it rolls, faster on the hills, and each broken key goes clunk. Or take it on tour, and race the curtain for money.
 
 It's a game on a 2D canvas, written in Stet. Stet's pages are experimental, and this one has been tried only in Chromium.
 
@@ -48,14 +48,14 @@ A tour takes one piano to hall after hall, against the clock, for money. Its num
 
 ## The rules that it keeps
 
-They're all in site/src/rules, which knows nothing about the page. The claims take "support", "beyond", "balance point" and "bears weight" from rulebook.stet, which shares no function or constant with the code. So to change one of those on purpose, change it in both.
+They're all in site/src/rules, which knows nothing about the page. The claims take "support", "beyond", "balance point" and "bears weight" from rulebook.stet, which shares no function or constant with the code. So to change one of those on purpose, change it in both. A tour's street is a trip like any other, so the first four rules hold there too, pushing or not.
 
 **The piano starts to tip only when its balance point, allowing for acceleration, passes beyond its supports.**
 
 - Proved: the piano starts to tip, and its tilt grows, only while that point is past every board under it, or off its base. Until the trip ends, a level piano stays level for exactly as long as the point is over its supports.
 - Proved: the point is the rulebook's, for the slope under the piano, its center of mass and the change in speed that really happened. The boards that count as supports are the rulebook's too, and the span that's given to the bar covers exactly the points at which the piano can balance.
 - Proved: a rolling piano always rests on a board, and tips about the edge of its last support. It crashes only with that point beyond its supports, and the movers take it only after a crash or at the end of the trip. In each step of a trip, one that has crashed stays down until it has stopped.
-- Only tested: that the formula is good physics, that the slope is that of the road that's drawn, the cat's share of the weight, the jolts and the brake, and how fast the piano falls.
+- Only tested: that the formula is good physics, that the slope is that of the road that's drawn, the cat's share of the weight, the jolts, the brake and the push, and how fast the piano falls.
 
 **A board bearing weight can't be pulled out.**
 
@@ -72,16 +72,29 @@ They're all in site/src/rules, which knows nothing about the page. The claims ta
 
 **Working and broken keys add up to eighty-eight.**
 
-- Proved: they do, a trip starts with all of them working, and breaking a key changes that key alone.
-- Proved: a broken key stays broken for the whole trip, and keys break only when the piano hits the road or tears off a door. While there are keys to lose, a door alone costs five and a crash at least three. A door that's been slammed is never hit. The trip is over exactly when the piano has reached the hall or lost its last key, and the count is then final.
+- Proved: they do, a single trip or a tour starts with all of them working, and breaking a key changes that key alone.
+- Proved: a broken key stays broken for the whole trip, and keys break only when the piano hits the road or tears off a door. While there are keys to lose, a door alone costs five and a crash at least three. A door that's been slammed is never hit. The trip is over exactly when the piano has reached the hall, lost its last key or missed a tour's curtain, and the count and the clock are then final.
 - Only tested: how many more keys a fast crash breaks, and that about three in four are at the end that's hit.
+
+**The purse is the fees less $3 for each key mended, and is never negative. A hall pays once, and only if it's reached on time with a working key.**
+
+- Proved: the purse always equals the streets' recorded fees less $3 for each recorded repair, and is never negative. It starts empty, and only the end of a street or the tuner changes it.
+- Proved: the end of a street adds $1 a working key and $2 a whole second left if the piano is at the hall with a working key and the curtain wasn't missed. Otherwise it adds nothing, and the tour ends. Only a finished trip down the current street counts, a tour never goes back to a street, and one that has ended never changes.
+- Proved: each street's clock starts at the time that it allows. Each step of a running clock takes off just that step, and misses the curtain only if it would go past zero. No move puts time back, or undoes a missed curtain.
+- Only tested: that the clock starts when the movers let go and keeps pace with the trip, and that the best purse is saved.
+
+**Only the tuner mends a key, at a hall. Otherwise each street starts with exactly the keys that the last one left.**
+
+- Proved: a tour takes back exactly the keys that a trip ended with, and sends the next trip out with exactly the keys that it has. Between the two, only the tuner changes them, and only at a hall.
+- Proved: the tuner mends the lowest broken keys and breaks none, for $3 each. That's as many as were asked for, unless fewer are broken or can be paid for.
+- Only tested: that the page hands back the same trip that the tour sent out.
 
 **Where the proofs stop.** They reach as far as the five calls by which the page changes a trip: `grab`, `release`, `shoo`, `advance` and `take_events`. A sixth would have to keep the rules about the cost of crashes and doors, broken keys and the hand, but would need its own claims about tipping and the final count. The claims say nothing of a call that panics, and the tilt's range is checked at run time. They don't rule out a NaN either, and the final count is proved only if the speed isn't one, or negative. Trips with generated moves test that none of that happens.
 
-The streets, the cats, the drains, the controls and everything that the page shows are tested and not proved. The page tests play a whole trip, and read the boards, the bar, the plumb bob and the keys back from the canvas. No test listens to the sound.
+The streets, the cats, the drains, the second that a door gives, what pushing gains and costs, the controls and everything that the page shows are tested and not proved. The page tests play a whole trip and tours to each of their three endings, and read the boards, the bar, the plumb bob and the keys back from the canvas. No test listens to the sound.
 
 ## The code
 
-In site/src, game.stet holds the state, controls.stet takes the input, draw/ paints the canvas, and app.stet puts the views together.
+In site/src, game.stet holds the state, controls.stet takes the input, draw/ paints the canvas, and app.stet puts the views together. A tour's streets, clock and money are in rules/itinerary.stet, curtain.stet and tour.stet, and its cards are hall.stet and finale.stet.
 
-The page uses Stet's look, icons, dialogs, toasts and shortcuts. It leaves out extra/sortable and extra/gestures, which reorder lists and pan pictures, since a board is a shape on a canvas that's dragged to a moving place. It has no tooltips, because its only two icons are the usual ones for sound and pause.
+The page uses Stet's look, icons, dialogs, toasts, shortcuts and data table. It leaves out extra/sortable and extra/gestures, which reorder lists and pan pictures, since a board is a shape on a canvas that's dragged to a moving place. It has no tooltips, because its only two icons are the usual ones for sound and pause.
