@@ -12,7 +12,7 @@ It's a game on a 2D canvas, written in Stet. Stet's pages are experimental, and 
 
 | To | Mouse or finger | Keyboard |
 |-|-|-|
-| Move a board | Drag it from behind the piano to the front | ← snatches it, and → feeds it |
+| Move a board | Tap it, or drag it from behind the piano to the front | ← snatches it, and → feeds it |
 | Shoo a cat or slam a car door | Tap it | ↑ |
 | Brake | Hold the Brake button | Hold Space |
 | Push | Hold the Push button | Hold ↓ |
@@ -34,6 +34,17 @@ The plumb line on the piano is its balance point, and the bar beneath spans its 
 
 A trip ends at the hall, or when the last key breaks. On a single trip, a piano that loses its last key and then skids to the hall is still "Delivered!", with no keys to count. Each of the three routes is generated afresh, and "Copy link" shares the street that you just played. The browser remembers your best count on each route.
 
+## Tapping a board
+
+Tap any board, and the keyboard's glove fetches that very board and feeds it, at its usual speed.
+
+- **A tap** is a press that's let go within 0.3 seconds, and was never more than 10 pixels from where it began. Anything else is a drag. Both pick the board that was there at the press, and a cat or a door comes first.
+- **Taps wait their turn** while the glove is busy or another finger is dragging. Each waiting board shows its number in the queue. A tap adds nothing if, as it begins or ends, its board is waiting, is being fetched for an earlier tap, or is in hand.
+- **A tapped board that's bearing weight** stays put. The glove holds on until it's free, and later taps wait.
+- **A drag** forgets the taps, and drops the glove's board where it is. A press picks its board up at once, unless the glove is busy. Then it does so as soon as it can't be a tap.
+- **←** forgets the waiting taps, but the glove still feeds a tapped board that it has set out for. A board that ← has snatched waits for →, and taps wait behind it. If that board is tapped before the glove gets to it, it's fed, once.
+- **Taps outlast** a pause or a crash, but never carry into another trip or street.
+
 ## On tour
 
 A tour takes one piano to hall after hall, against the clock, for money. Its number, from 1 to 9999, fixes all its streets, and a link such as `/?tour=42` offers it on the title card.
@@ -43,7 +54,8 @@ A tour takes one piano to hall after hall, against the clock, for money. Its num
 - **A hall** pays $1 for each working key and $2 for each whole second left. It pays once, and only if it's reached on time with a working key.
 - **The tuner** mends keys at a hall for $3 each, lowest first. Nobody else mends one.
 - **The purse** is the fees less the repairs, and is never negative.
-- **The tour ends** when you end it at a hall, or on the spot when the clock runs out or the last key breaks. That street pays nothing, even if the piano then slides to the hall. The last card lists the keys that each street left working, before any repairs.
+- **The tour ends** when you end it at a hall, or on the spot when the clock runs out or the last key breaks. That street pays nothing, even if the piano then slides to the hall.
+- **The last card** says how many halls paid a fee, and lists the keys that each street left working, before any repairs. If the list doesn't fit, a line under it says which way to scroll.
 - **The best final purse** is remembered, however the tour ended. A tour never changes a route's best. From the pause, "Start over" restarts the whole tour. "Menu" there, or a reload, abandons it and records nothing.
 
 ## The rules that it keeps
