@@ -1,5 +1,5 @@
-// A glove that moves boards for someone who plays by keyboard. It takes about as long over a board
-// as a hand on a mouse does.
+// A glove that moves boards for someone who taps them or plays by keyboard. It takes about as long
+// over a board as a hand on a mouse does.
 import ./boards { BoardId, feed_offset, from_the_back }
 import ./point { approach }
 import ./trip { Trip }
@@ -7,11 +7,38 @@ import ./trip { Trip }
 // This is in meters a second.
 const glove_speed = 8.0
 
-pub type Errand = rest | fetch | deliver
+// The keyboard has the handiest board fetched and then delivered. A tap has its own board brought.
+pub type Errand = rest | fetch | deliver | bring(BoardId)
 
-pub data Glove { offset: F64 = 0.0, lane: F64 = 0.5, errand: Errand = :rest }
+pub data Glove {
+  offset: F64 = 0.0,
+  lane: F64 = 0.5,
+  errand: Errand = :rest,
+  // The tapped boards that it hasn't set out for yet, in the order tapped.
+  waiting: List<BoardId> = [],
+}
+
+pub fn Glove.is_busy(self) -> Bool { @errand != :rest or not @waiting.is_empty() }
+
+pub fn Glove.is_spoken_for(self, id: BoardId, trip: Trip) -> Bool {
+  @waiting.has(id) or @errand == :bring(id) or trip.grip == some(id)
+}
+
+pub fn Glove.send_for(edit self, id: BoardId, trip: Trip) {
+  if @is_spoken_for(id, trip) { return }
+  @waiting.push(id)
+  @take_next_tap(trip)
+}
+
+// If the glove is at rest and something has hold of a board, that's a drag, which it waits out.
+fn Glove.take_next_tap(edit self, trip: Trip) {
+  if @errand == :rest and trip.grip is none and not @waiting.is_empty() {
+    @errand = :bring(@waiting.remove(0))
+  }
+}
 
 pub fn Glove.fetch(edit self) {
+  @waiting.clear()
   if @errand == :rest { @errand = :fetch }
 }
 
@@ -21,15 +48,26 @@ pub fn Glove.deliver(edit self) {
 }
 
 pub fn Glove.advance(edit self, seconds: F64, edit trip: Trip) {
-  if @errand == :rest { return }
-  if trip.rig.held() is none {
-    id = (trip.grip else handiest_board(trip))
-    board = trip.rig.boards[id]
-    if @move_to(board.offset, board.lane, seconds) { trip.grab(id) }
-  } else if @errand == :deliver and @move_to(feed_offset(trip.rig.boards), 0.0, seconds) {
+  @take_next_tap(trip)
+  id = match @errand {
+    :rest => return
+    :bring(tapped) => tapped
+    :fetch | :deliver => trip.grip else handiest_board(trip)
+  }
+
+  board = trip.rig.boards[id]
+  if board.place != :held {
+    if @move_to(board.offset, board.lane, seconds) { @take_hold(id, edit trip) }
+  } else if @errand != :fetch and @move_to(feed_offset(trip.rig.boards), 0.0, seconds) {
     trip.release(:at_the_nose)
     @errand = :rest
   }
+}
+
+// The keyboard may choose a board that's waiting. One feed then has to do for both.
+fn Glove.take_hold(edit self, id: BoardId, edit trip: Trip) {
+  trip.grab(id)
+  if @waiting.find(id) is some(turn) { @errand = :bring(@waiting.remove(turn)) }
 }
 
 // Makes the moves that a good player would, for the trip that plays behind the title card.

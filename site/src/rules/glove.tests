@@ -1,5 +1,9 @@
 import ./street { Route }
 
+const pink: BoardId = 0
+const yellow: BoardId = 1
+const turquoise: BoardId = 2
+
 fn Glove.work(edit self, frames: Int, edit trip: Trip) {
   for _ in 0..frames {
     trip.advance(0.02, false)
@@ -30,4 +34,102 @@ test "the glove is quick enough to deliver a perfect piano" (route: Route, seed:
   }
 
   expect trip.keys.working() == 88
+}
+
+// Works as `work` does, and lists the boards that went from the hand into the line.
+fn Glove.boards_fed(edit self, frames: Int, edit trip: Trip) -> List<BoardId> {
+  var fed = List<BoardId>()
+  for _ in 0..frames {
+    trip.advance(0.02, false)
+    held = trip.rig.held()
+    @advance(0.02, edit trip)
+    if held is some(id) and trip.rig.boards[id].place == :in_line { fed.push(id) }
+  }
+
+  fed
+}
+
+test "the glove passes two handier boards for a tapped one, at eight meters a second" {
+  var trip = Trip(:adagio, 1), glove = Glove {}
+  glove.send_for(pink, trip)
+
+  // It's 4.05 meters there, or 26 frames, and then 5.55 to the nose, or 35.
+  expect glove.boards_fed(60, edit trip).is_empty()
+  expect glove.boards_fed(1, edit trip) == [pink]
+  expect glove.boards_fed(50, edit trip).is_empty()
+  expect trip.rig.is_rolling() and from_the_back(trip.rig.boards, :loose) == [yellow, turquoise]
+}
+
+test "tapped boards are fed in turn, and tapping one again adds nothing" {
+  var trip = Trip(:adagio, 1), glove = Glove {}
+  for id in [yellow, yellow, pink, turquoise, pink, yellow] {
+    glove.send_for(id, trip)
+    glove.work(5, edit trip)
+  }
+
+  expect trip.rig.held() == some(yellow) and glove.waiting == [pink, turquoise]
+  expect glove.boards_fed(1000, edit trip) == [yellow, pink, turquoise]
+  expect not glove.is_busy()
+}
+
+test "a tapped board that's bearing weight stays put, and the taps outlast the crash" {
+  var trip = Trip(:adagio, 1), glove = Glove {}
+  glove.send_for(pink, trip)
+  glove.work(100, edit trip)
+  for id in [pink, turquoise, yellow] { glove.send_for(id, trip) }
+  while trip.tally.crashes == 0 { glove.work(1, edit trip) }
+  expect trip.rig.bears_weight(pink) and trip.tally.feeds == 1
+  expect glove.boards_fed(1000, edit trip) == [pink, turquoise, yellow]
+}
+
+test "the keyboard forgets the waiting taps, but not the board that the glove has set out for" {
+  var trip = Trip(:adagio, 1), glove = Glove {}
+  for id in [yellow, pink] { glove.send_for(id, trip) }
+  glove.work(each(0, 10, 30), edit trip)
+  glove.fetch()
+  expect glove.boards_fed(1000, edit trip) == [yellow] and not glove.is_busy()
+}
+
+test "taps wait behind a board that the keyboard has snatched" {
+  var trip = Trip(:adagio, 1), glove = Glove {}
+  glove.fetch()
+  glove.work(50, edit trip)
+  for id in [turquoise, pink] { glove.send_for(id, trip) }
+  expect glove.boards_fed(100, edit trip).is_empty()
+  glove.deliver()
+  expect glove.boards_fed(1000, edit trip) == [turquoise, pink]
+}
+
+test "a board that's tapped as the keyboard reaches for it is fed once" (is_told_to_feed: Bool) {
+  var trip = Trip(:adagio, 1), glove = Glove {}
+  glove.fetch()
+  if is_told_to_feed { glove.deliver() }
+  for id in [pink, turquoise] { glove.send_for(id, trip) }
+  expect glove.boards_fed(1000, edit trip) == [turquoise, pink]
+}
+
+test "a tap waits while another hand has a board" {
+  var trip = Trip(:adagio, 1), glove = Glove {}
+  trip.grab(yellow)
+  for id in [yellow, pink] { glove.send_for(id, trip) }
+  expect glove.boards_fed(100, edit trip).is_empty() and glove.waiting == [pink]
+  trip.release(:at_the_nose)
+  expect glove.boards_fed(1000, edit trip) == [pink]
+}
+
+test "whichever boards are tapped and when, each is fed once, in the order tapped" (
+  route: Route,
+  seed: u16,
+  taps: List<(BoardId, u8)>,
+) {
+  var trip = Trip(route, seed), glove = Glove {}
+  var asked = List<BoardId>(), fed = List<BoardId>()
+  for (id, frames) in taps {
+    if not asked[fed.size..].has(id) { asked.push(id) }
+    glove.send_for(id, trip)
+    fed += glove.boards_fed(frames, edit trip)
+  }
+
+  fed += glove.boards_fed(1500, edit trip)
+  expect fed == asked[..fed.size] and (fed.size == asked.size or trip.is_over())
 }
