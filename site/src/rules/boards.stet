@@ -171,3 +171,9 @@ pub fn Board.set_down(edit self, offset: F64, lane: F64) {
   @lane = lane.clamp(clear_lane, gutter)
   @veer = gentle_veer
 }
+
+// Leaves a board where it was picked up. One that came out of the line veers off from there.
+pub fn Board.put_back(edit self) {
+  @place = :loose
+  if @lane < clear_lane { @veer = max(@veer, gentle_veer) }
+}

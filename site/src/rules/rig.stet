@@ -119,6 +119,13 @@ pub fn Rig.let_go(edit self, offset: F64, lane: F64) {
   @boards[id].set_down(offset, lane)
 }
 
+pub fn Rig.put_back(edit self) {
+  claim only_the_held_board_moved(old @boards, @boards)
+
+  id = @held() else return
+  @boards[id].put_back()
+}
+
 pub fn Rig.jolt(edit self, deceleration: F64) {
   claim identical(self, Rig { ..old self, shock: @shock })
 

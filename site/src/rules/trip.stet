@@ -42,7 +42,7 @@ pub type Event =
 pub type Nuisance = cat(Int) | door(Int)
 
 // Where a board is let go.
-pub type Drop = at_the_nose | on_the_road(offset: F64, lane: F64)
+pub type Drop = at_the_nose | on_the_road(offset: F64, lane: F64) | where_it_was
 
 // A drain's grate sticks up until a board has knocked it flat.
 pub data Drain { at: F64, is_raised: Bool = true }
@@ -188,6 +188,7 @@ pub fn Trip.release(edit self, drop: Drop) {
   if @rig.held() is none { return }
   match drop {
     :on_the_road(offset, lane) => @rig.let_go(offset, lane)
+    :where_it_was => @rig.put_back()
     :at_the_nose => {
       @rig.feed()
       @tally.feeds += 1

@@ -103,6 +103,18 @@ test "letting go of a stuck board feeds nothing" {
   expect trip.rig == before and trip.tally.feeds == 1 and trip.grip is none
 }
 
+test "a loose board that's put back is as it was, and one from the line veers clear" {
+  var trip = Trip(:adagio, 1)
+  for id in [0, 3] {
+    trip.grab(id)
+    trip.release(:where_it_was)
+  }
+
+  trip.advance(1.0, false)
+  expect trip.rig.boards[0] == Rig().boards[0] and trip.tally.feeds == 0
+  expect trip.rig.boards[3].place == :loose and trip.rig.boards[3].lane.is_near(0.36, 1e-9)
+}
+
 test "a drain snags only the first board to reach it, and the piano lurches" {
   var trip = Trip { ..under_way(), drains: [Drain { at: 2.0 }] }
   while trip.drains[0].is_raised { trip.advance(0.01, false) }
@@ -547,6 +559,7 @@ type Move =
   | grab(BoardId)
   | feed
   | drop(offset: i8, lane: i8)
+  | put_back
   | shoo_cat(i8)
   | shoo_door(i8)
   | wait(hundredths: u8, wants_brake: Bool)
@@ -558,6 +571,7 @@ fn Trip.play(edit self, move: Move) {
     :grab(id) => @grab(id)
     :feed => @release(:at_the_nose)
     :drop(offset, lane) => @release(:on_the_road(F64(offset) / 4.0, F64(lane) / 4.0))
+    :put_back => @release(:where_it_was)
     :shoo_cat(i) => @shoo(:cat(i))
     :shoo_door(i) => @shoo(:door(i))
     :wait(hundredths, wants_brake) => @advance(F64(hundredths) / 100.0, wants_brake)
