@@ -48,6 +48,7 @@ fn animate(canvas: HTMLCanvasElement) {
   var last_frame = await Window.next_frame()
   loop {
     now = await Window.next_frame()
+    controls.notice_long_presses(now)
     game.advance(
       min((now - last_frame) / 1000.0, longest_frame),
       controls.hand,

@@ -2,10 +2,19 @@
 import widgets/shortcuts { Command }
 import ./game
 import ./layout
+import ./rules/boards { BoardId }
 import ./rules/point { Point }
 
-// The pointer that has hold of a board. Another finger can shoo, but can't take a second board.
-data Drag { pointer: Int, pixel: Point }
+// A tap is let go within this many milliseconds, and never strays by more than this many pixels.
+const longest_tap = 300.0
+const tap_slack = 10.0
+
+// A press on a board, for as long as it may yet be a tap. `is_repeat` is settled as it begins, or a
+// board that was fed before the finger lifted would be sent for again.
+data Press { board: BoardId, pixel: Point, time: F64, is_repeat: Bool }
+
+// The one pointer that may drag a board. Another finger can shoo or tap, but can't drag a second.
+data Drag { pointer: Int, pixel: Point, has_hold: Bool }
 
 // What a mover does for as long as its key or its button is held.
 pub type Effort = brake | push
@@ -24,6 +33,7 @@ pub const commands: List<Command<Action>> = [
   Command { id: Action.pause, label: "Pause", keys: "escape" },
 ]
 
+var presses = Map<Int, Press>()
 var drag: Drag? = none
 var listener = shortcuts.Listener()
 var holds = Set<(Effort, Holder)>()
@@ -31,8 +41,12 @@ var holds = Set<(Effort, Holder)>()
 pub live wants_brake = @holds.any(((effort, _)) => effort == :brake)
 pub live wants_push = @holds.any(((effort, _)) => effort == :push)
 
-// Where the player's hand is in the scene.
-pub live hand: Point? = @drag.map(drag => game.camera.to_scene(drag.pixel))
+// Where the player's hand is in the scene, while it has hold of a board.
+pub live hand: Point? = if @drag is some(drag) and drag.has_hold {
+  game.camera.to_scene(drag.pixel)
+} else {
+  none
+}
 
 task pause_when_away {
   loop {
@@ -54,23 +68,64 @@ pub fn press(event: PointerEvent) {
   point = game.camera.to_scene(pixel)
   if layout.nuisance_near(game.trip, game.camera, point) is some(nuisance) {
     game.shoo(nuisance)
-  } else if @drag is none and layout.board_near(game.trip, point) is some(id) {
-    @drag = Drag { pointer: event.id, pixel }
-    game.grab(id)
+  } else if layout.board_near(game.trip, point) is some(board) {
+    @presses[event.id] = Press {
+      board,
+      pixel,
+      time: event.time_stamp,
+      is_repeat: game.is_spoken_for(board),
+    }
+
+    if @drag is not none { return }
+
+    // The board is picked up at once, unless that would interrupt the glove for what may be a tap.
+    has_hold = not game.is_glove_busy()
+    @drag = Drag { pointer: event.id, pixel, has_hold }
+    if has_hold { game.grab(board) }
   }
 }
 
 pub fn move(event: PointerEvent) {
-  if edit @drag is some(drag) and drag.pointer == event.id { drag.pixel = Point(event.x, event.y) }
+  pixel = Point(event.x, event.y)
+  if edit @drag is some(drag) and drag.pointer == event.id { drag.pixel = pixel }
+  if @presses.get(event.id) is some(pressed) and pressed.pixel.distance_to(pixel) > tap_slack {
+    rule_out_tap(event.id)
+  }
+}
+
+// A pointer that's held still sends no events, so each frame calls this.
+pub fn notice_long_presses(now: F64) {
+  for pointer, pressed in copy @presses {
+    if now - pressed.time > longest_tap { rule_out_tap(pointer) }
+  }
+}
+
+fn rule_out_tap(pointer: Int) {
+  pressed = @presses.swap_remove(pointer) else return
+  if edit @drag is some(drag) and drag.pointer == pointer {
+    game.dismiss_glove()
+    game.grab(pressed.board)
+    drag.has_hold = true
+  }
 }
 
 pub fn lift(event: PointerEvent) {
-  if @drag?.pointer != some(event.id) { return }
-  @drag = none
-  game.release(layout.drop_at(game.trip, game.camera.to_scene(Point(event.x, event.y))))
+  move(event)
+  notice_long_presses(event.time_stamp)
+  tap = @presses.swap_remove(event.id)
+  if @drag?.pointer == some(event.id) {
+    if @hand is some(hand) {
+      game.release(if tap is none { layout.drop_at(game.trip, hand) } else { :where_it_was })
+    }
+
+    @drag = none
+  }
+
+  if tap is some(tapped) and not tapped.is_repeat { game.send_glove_for(tapped.board) }
 }
 
 pub fn cancel(event: PointerEvent) {
+  @presses.swap_remove(event.id)
   if @drag?.pointer == some(event.id) { let_go() }
 }
 
@@ -78,6 +133,7 @@ pub fn cancel(event: PointerEvent) {
 fn let_go() {
   if @hand is some(hand) { game.release(layout.road_under(game.trip, hand)) }
   @drag = none
+  @presses.clear()
   @holds.clear()
 }
 
@@ -96,7 +152,7 @@ pub fn key_down(event: KeyEvent) {
   if game.phase != :playing { return }
   chosen = @listener.press(event, commands) else return
   match chosen {
-    :snatch => if @drag is none { game.send_glove_back() }
+    :snatch => if @hand is none { game.send_glove_back() } else { game.dismiss_glove() }
     :feed => game.send_glove_forward()
     :shoo => if not event.repeat and game.trip.nuisances().first() is some(first) {
       game.shoo(first)

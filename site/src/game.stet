@@ -25,8 +25,8 @@ pub var effects = Effects()
 // The tour that the trip is part of, if it isn't a single one.
 pub var tour: Tour? = none
 
-// The glove appears when the keyboard is used, and goes when the pointer takes over. Behind the
-// title card, it plays by itself.
+// The glove appears for the keyboard or a tap, and goes when a drag takes over. Behind the title
+// card, it plays by itself.
 pub var glove: Glove? = Glove {}
 
 // The street or the tour that the page's link names, until it has been played.
@@ -142,7 +142,7 @@ pub fn advance(seconds: F64, pointer: Point?, wants_brake: Bool, wants_push: Boo
     glove.advance(seconds, edit @trip)
   }
 
-  hand = if @glove is some(glove) { some(layout.glove_spot(@trip, glove)) } else { pointer }
+  hand = if pointer is none { @glove.map(glove => layout.glove_spot(@trip, glove)) } else { pointer }
   @motion.advance(seconds, @trip, hand)
   @effects.advance(seconds, @trip)
   events = @trip.take_events()
@@ -168,14 +168,25 @@ pub fn shaken_camera() -> Camera {
 
 fn prefers_stillness() -> Bool { Window.matches_media("(prefers-reduced-motion: reduce)") }
 
-pub fn grab(id: BoardId) {
-  if @glove.take() is some(glove) { @trip.release(:on_the_road(glove.offset, glove.lane)) }
-  @trip.grab(id)
-}
+pub fn grab(id: BoardId) { @trip.grab(id) }
 
 pub fn release(drop: Drop) { @trip.release(drop) }
 
 pub fn shoo(nuisance: Nuisance) { @trip.shoo(nuisance) }
+
+pub fn is_glove_busy() -> Bool { @glove is some(glove) and glove.is_busy() }
+
+pub fn is_spoken_for(id: BoardId) -> Bool { (@glove else Glove {}).is_spoken_for(id, @trip) }
+
+// The glove drops any board that it has, and the waiting taps go with it.
+pub fn dismiss_glove() {
+  if @glove.take() is some(glove) and glove.errand != :rest { @trip.release(:on_the_road(glove.offset, glove.lane)) }
+}
+
+pub fn send_glove_for(id: BoardId) {
+  if @glove is none { @glove = Glove {} }
+  if edit @glove is some(glove) { glove.send_for(id, @trip) }
+}
 
 pub fn send_glove_back() {
   if @glove is none { @glove = Glove {} }

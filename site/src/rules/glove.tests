@@ -100,10 +100,10 @@ test "taps wait behind a board that the keyboard has snatched" {
   expect glove.boards_fed(1000, edit trip) == [turquoise, pink]
 }
 
-test "a board that's tapped as the keyboard reaches for it is fed once" (is_told_to_feed: Bool) {
+test "a board that's tapped as the keyboard reaches for it is fed once" {
   var trip = Trip(:adagio, 1), glove = Glove {}
   glove.fetch()
-  if is_told_to_feed { glove.deliver() }
+  if each(false, true) { glove.deliver() }
   for id in [pink, turquoise] { glove.send_for(id, trip) }
   expect glove.boards_fed(1000, edit trip) == [turquoise, pink]
 }

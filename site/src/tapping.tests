@@ -1,0 +1,234 @@
+// Page tests of tapping a board.
+import test_tabs { BrowserTab, css, wait }
+import ./playing { advice, color, drag, feed_until, point, start_game, start_tour, tap }
+
+with test_tabs
+
+// Each board's color, and the pixel where its deck is when a trip starts.
+table Deck  | paint: Str | x: F64 | y: F64 {
+  pink      | "#ff6b81"  | 177.0  | 348.0
+  yellow    | "#ffd23f"  | 222.0  | 342.0
+  turquoise | "#3fd8e0"  | 267.0  | 336.0
+  orange    | "#ff9440"  | 335.0  | 308.0
+  purple    | "#c79bff"  | 385.0  | 308.0
+}
+
+const front = (455.0, 313.0)
+const rolling = "Keep feeding boards under the front."
+
+fn tap_each(tab: BrowserTab, decks: [Deck]) {
+  for deck in decks { tap(tab, deck.x, deck.y) }
+}
+
+// Lists the decks that a row of pixels crosses, from the back. The glove can hide all but a tip.
+fn decks_along(tab: BrowserTab, y: F64, from: Int, to: Int) -> List<Deck> {
+  var found = List<Deck>()
+  for x in from..to by 6 {
+    paint = color(tab, F64(x), y)
+    if Deck.all.first_where(it => it.paint == paint) is some(deck) and not found.has(deck) {
+      found.push(deck)
+    }
+  }
+
+  found
+}
+
+fn in_line(tab: BrowserTab) -> List<Deck> { decks_along(tab, 308.0, 290, 550) }
+
+fn in_gutter(tab: BrowserTab) -> List<Deck> { decks_along(tab, 365.0, 150, 400) }
+
+fn is_unmoved(tab: BrowserTab, deck: Deck) -> Bool { color(tab, deck.x, deck.y) == deck.paint }
+
+fn are_movers_waiting(tab: BrowserTab) -> Bool { advice(tab).ends_with("the movers will let go.") }
+
+test "the glove feeds a tapped board, and leaves the two that it passes" {
+  tab = start_game()
+  tap_each(tab, [:pink])
+  wait(300ms)
+  expect is_unmoved(tab, :pink) and are_movers_waiting(tab)
+  wait(1.7s)
+  expect in_line(tab) == [:orange, :purple, :pink] and advice(tab) == rolling
+
+  // They lag a little as the piano moves off.
+  expect is_unmoved(tab, :yellow) and is_unmoved(tab, :turquoise)
+}
+
+test "a board can be tapped out from under a piano that's held up" {
+  tab = start_game()
+  tap_each(tab, [:orange])
+  wait(2s)
+  expect in_line(tab) == [:purple, :orange] and are_movers_waiting(tab)
+}
+
+test "four quick taps on three boards feed each once, in the order tapped" {
+  set_time_limit(2m)
+  tab = start_game()
+  tab.key_down("space")
+  for deck in [Deck.yellow, :pink, :turquoise, :pink] {
+    tap_each(tab, [deck])
+    wait(100ms)
+  }
+
+  // The three errands end after 1, 2.5 and 3.8 seconds, and a board then glides into place.
+  wait(1.2s)
+  expect in_line(tab) == [:orange, :purple, :yellow]
+  wait(1.5s)
+  expect in_line(tab) == [:orange, :purple, :yellow, :pink]
+  for time in [1s, 500ms] {
+    wait(time)
+    expect in_line(tab) == [:orange, :purple, :yellow, :pink, :turquoise] and advice(tab) == rolling
+  }
+}
+
+test "a press is a tap for up to 0.3 seconds and 10 pixels, and otherwise leaves its board behind" {
+  set_time_limit(3m)
+  (pixels, time, is_tap) = each(
+    (6.0, 200ms, true),
+    (10.0, 300ms, true),
+    (11.0, 200ms, false),
+    (0.0, 310ms, false),
+    (0.0, 1s, false),
+  )
+  tab = start_game()
+  point(tab, 177.0, 348.0)
+  tab.pointer_down()
+  point(tab, 177.0 + pixels, 348.0)
+  wait(time)
+
+  // Coming back doesn't make a drag a tap again.
+  if not is_tap { point(tab, 177.0, 348.0) }
+  tab.pointer_up()
+  wait(2s)
+  expect in_line(tab).has(:pink) == is_tap and in_gutter(tab).has(:pink) != is_tap
+}
+
+test "a flick to the front feeds its board at once, and only once" {
+  tab = start_game()
+  point(tab, 177.0, 348.0)
+  tab.pointer_down()
+  point(tab, front.0, front.1)
+  wait(200ms)
+  tab.pointer_up()
+  for time in [300ms, 1.5s] {
+    wait(time)
+    expect in_line(tab) == [:orange, :purple, :pink] and advice(tab) == rolling
+  }
+}
+
+test "a press picks its board up at once, or once it's no tap if the glove is busy" {
+  (is_busy, tab) = (each(false, true), start_game())
+  if is_busy { tap_each(tab, [:turquoise]) }
+  point(tab, 177.0, 385.0)
+  tab.pointer_down()
+  wait(100ms)
+  expect is_unmoved(tab, :pink) == is_busy
+  wait(300ms)
+  expect color(tab, 177.0, 385.0) == Deck.pink.paint
+}
+
+test "a second tap that begins while its board is carried adds nothing, though it ends later" {
+  tab = start_game()
+  tap_each(tab, [:pink])
+  wait(1.2s)
+  tab.pointer_down()
+  expect not in_line(tab).has(:pink)
+  wait(200ms)
+  tab.pointer_up()
+  wait(600ms)
+  expect in_line(tab) == [:orange, :purple, :pink] and advice(tab) == rolling
+}
+
+test "a drag drops the glove's board, and forgets the waiting taps" {
+  tab = start_game()
+  tab.key_down("space")
+  tap_each(tab, [:yellow, :pink])
+  wait(600ms)
+  drag(tab, (267.0, 336.0), front)
+  wait(3s)
+  expect in_line(tab) == [:orange, :purple, :turquoise]
+  expect in_gutter(tab) == [:yellow] and is_unmoved(tab, :pink)
+}
+
+test "the left arrow forgets the waiting taps" {
+  tab = start_game()
+  tab.key_down("space")
+  tap_each(tab, [:yellow, :pink])
+  tab.press("left")
+  wait(3s)
+  expect in_line(tab) == [:orange, :purple, :yellow] and is_unmoved(tab, :pink)
+}
+
+test "taps outlast a pause, but not starting over" {
+  set_time_limit(2m)
+  (starts_over, tab) = (each(false, true), start_game())
+  tap_each(tab, [:yellow, :pink])
+  tab.press("escape")
+  tab.set_frame_rate(1)
+  wait(1m)
+  expect Deck.all.all(deck => is_unmoved(tab, deck))
+  tab.set_frame_rate(10)
+  wait(1s)
+  tab.click(if starts_over { "Start over" } else { "Resume" })
+  wait(3s)
+  if starts_over {
+    expect Deck.all.all(deck => is_unmoved(tab, deck)) and are_movers_waiting(tab)
+  } else {
+    expect in_line(tab) == [:orange, :purple, :yellow, :pink]
+  }
+}
+
+test "two fingers' taps can overlap" {
+  tab = start_game()
+  tab.finger_down(css("canvas"), 177.0, 348.0)
+  tab.finger_down(css("canvas"), 267.0, 336.0, finger: 2)
+  tab.finger_up()
+  tab.finger_up(finger: 2)
+  wait(3s)
+  expect in_line(tab) == [:orange, :purple, :pink, :turquoise]
+}
+
+test "a second finger's tap waits for the end of a drag" {
+  tab = start_game()
+  tab.finger_down(css("canvas"), 177.0, 348.0)
+  tab.finger_move(css("canvas"), 200.0, 100.0)
+  tab.finger_down(css("canvas"), 222.0, 342.0, finger: 2)
+  tab.finger_up(finger: 2)
+  wait(1s)
+  expect color(tab, 200.0, 100.0) == Deck.pink.paint and is_unmoved(tab, :yellow)
+  tab.finger_move(css("canvas"), front.0, front.1)
+  tab.finger_up()
+  wait(1.5s)
+  expect in_line(tab) == [:orange, :purple, :pink, :yellow]
+}
+
+test "on a phone, one finger holds Push while another taps a board in the gutter" {
+  tab = start_tour()
+  drag(tab, (42.0, 428.0), (42.0, 460.0))
+  drag(tab, (99.0, 421.0), (216.0, 405.0))
+  tab.finger_down("Push", 40.0, 20.0)
+  wait(500ms)
+  expect color(tab, 42.0, 438.0) == Deck.pink.paint and advice(tab) == rolling
+  tab.finger_down(css("canvas"), 42.0, 438.0, finger: 2)
+  tab.finger_up(finger: 2)
+  wait(1.5s)
+  expect advice(tab) == "A board that's been in the gutter is wet, and slips out sooner."
+  expect tab.attribute("Push", "aria-pressed") == "true"
+}
+
+test "a tap on a cat with a loose board beside it shoos the cat, and sends no board" {
+  set_time_limit(2m)
+  tab = start_game()
+  feed_until(tab, () => advice(tab) == "Tap the car door to slam it shut.")
+  tab.press("up")
+  feed_until(tab, () => advice(tab) == "Tap the cat to shoo it.")
+  wait(1.3s)
+  drag(tab, (260.0, 335.0), (620.0, 360.0))
+  wait(200ms)
+  expect color(tab, 610.0, 350.0) == Deck.yellow.paint and advice(tab) == "Tap the cat to shoo it."
+
+  // This is on the cat, and 0.8 meters from the board.
+  tap(tab, 640.0, 325.0)
+  expect advice(tab) == rolling
+  wait(1.5s)
+  expect color(tab, 511.0, 368.0) == Deck.yellow.paint
+}
