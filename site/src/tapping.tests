@@ -39,6 +39,11 @@ fn in_gutter(tab: BrowserTab) -> List<Deck> { decks_along(tab, 365.0, 150, 400) 
 
 fn is_unmoved(tab: BrowserTab, deck: Deck) -> Bool { color(tab, deck.x, deck.y) == deck.paint }
 
+// Lists the boards that have a tag over the place where they started.
+fn marked(tab: BrowserTab) -> List<Deck> {
+  Deck.all.filter(deck => color(tab, deck.x - 10.0, deck.y - 28.0) == "#b8f5cf")
+}
+
 fn are_movers_waiting(tab: BrowserTab) -> Bool { advice(tab).ends_with("the movers will let go.") }
 
 test "the glove feeds a tapped board, and leaves the two that it passes" {
@@ -69,14 +74,17 @@ test "four quick taps on three boards feed each once, in the order tapped" {
     wait(100ms)
   }
 
+  expect marked(tab) == [:pink, :turquoise]
+
   // The three errands end after 1, 2.5 and 3.8 seconds, and a board then glides into place.
   wait(1.2s)
-  expect in_line(tab) == [:orange, :purple, :yellow]
+  expect in_line(tab) == [:orange, :purple, :yellow] and marked(tab) == [:turquoise]
   wait(1.5s)
   expect in_line(tab) == [:orange, :purple, :yellow, :pink]
   for time in [1s, 500ms] {
     wait(time)
     expect in_line(tab) == [:orange, :purple, :yellow, :pink, :turquoise] and advice(tab) == rolling
+    expect marked(tab).is_empty()
   }
 }
 
@@ -143,8 +151,11 @@ test "a drag drops the glove's board, and forgets the waiting taps" {
   tab.key_down("space")
   tap_each(tab, [:yellow, :pink])
   wait(600ms)
+  expect marked(tab) == [:pink] and not is_unmoved(tab, :yellow)
   drag(tab, (267.0, 336.0), front)
-  wait(3s)
+  wait(100ms)
+  expect marked(tab).is_empty()
+  wait(2.9s)
   expect in_line(tab) == [:orange, :purple, :turquoise]
   expect in_gutter(tab) == [:yellow] and is_unmoved(tab, :pink)
 }
@@ -154,7 +165,9 @@ test "the left arrow forgets the waiting taps" {
   tab.key_down("space")
   tap_each(tab, [:yellow, :pink])
   tab.press("left")
-  wait(3s)
+  wait(100ms)
+  expect marked(tab).is_empty()
+  wait(2.9s)
   expect in_line(tab) == [:orange, :purple, :yellow] and is_unmoved(tab, :pink)
 }
 
@@ -169,7 +182,9 @@ test "taps outlast a pause, but not starting over" {
   tab.set_frame_rate(10)
   wait(1s)
   tab.click(if starts_over { "Start over" } else { "Resume" })
-  wait(3s)
+  wait(100ms)
+  expect marked(tab) == if starts_over { [] } else { [:pink] }
+  wait(2.9s)
   if starts_over {
     expect Deck.all.all(deck => is_unmoved(tab, deck)) and are_movers_waiting(tab)
   } else {
@@ -195,6 +210,7 @@ test "a second finger's tap waits for the end of a drag" {
   tab.finger_up(finger: 2)
   wait(1s)
   expect color(tab, 200.0, 100.0) == Deck.pink.paint and is_unmoved(tab, :yellow)
+  expect marked(tab) == [:yellow]
   tab.finger_move(css("canvas"), front.0, front.1)
   tab.finger_up()
   wait(1.5s)

@@ -9,6 +9,8 @@ import ../rules/rig { boards_to_start }
 import ../rules/trip { Trip }
 import ./pen { Pen, ink, ivory }
 
+const turn_color = "#b8f5cf"
+
 // Outlines the next board's place, and lights it up when letting go would put the board there.
 pub fn draw_slot(pen: Pen, trip: Trip, hand: Point?) {
   is_holding = trip.rig.held() is not none
@@ -44,6 +46,18 @@ pub fn draw_warnings(pen: Pen, camera: Camera, trip: Trip) {
       pen.box("#ffc233", -0.75, -0.29, 1.5, 0.58, radius: 0.29)
       pen.outline(ink, 0.05)
       pen.write(ink, if nuisance is :door(_) { "Slam!" } else { "Shoo!" }, 0.0, 0.02, 0.38)
+    })
+  }
+}
+
+// Each board that's waiting for the glove is tagged with its turn.
+pub fn draw_turns(pen: Pen, trip: Trip, glove: Glove) {
+  for turn, id in glove.waiting {
+    pen.placed(board_spot(trip, id) - Point(0.0, 0.8), () => {
+      pen.shape(ink, [(-0.16, 0.26), (0.16, 0.26), (0.0, 0.48)])
+      pen.disc(turn_color, 0.0, 0.0, 0.31)
+      pen.outline(ink, 0.05)
+      pen.write(ink, "{turn + 1}", 0.0, 0.0, 0.46)
     })
   }
 }

@@ -48,7 +48,10 @@ pub fn draw(
   debris.draw(pen, effects.particles)
   guides.draw_warnings(pen, camera, trip)
   skateboards.draw(pen, trip, motion, :held)
-  if glove is some(shown) and not trip.is_over() { guides.draw_glove(pen, trip, shown) }
+  if glove is some(shown) and not trip.is_over() {
+    guides.draw_turns(pen, trip, shown)
+    guides.draw_glove(pen, trip, shown)
+  }
 }
 
 // Fits the canvas to the screen's own pixels, and sets the pen to draw in the scene's meters.
