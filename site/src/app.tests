@@ -1,5 +1,5 @@
 import test_tabs { TestColor, css, open_tab, wait }
-import ./playing { advice, color, feed_by_keyboard, point, start_game }
+import ./playing { advice, color, expect_to_fit, feed_by_keyboard, point, start_game }
 
 with test_tabs
 
@@ -18,6 +18,13 @@ test "all five boards are drawn, three behind the piano and two under it" {
   decks = [(177.0, 348.0), (222.0, 342.0), (267.0, 336.0), (335.0, 308.0), (385.0, 308.0)]
   expect decks.map(((x, y)) => color(tab, x, y))
     == ["#ff6b81", "#ffd23f", "#3fd8e0", "#ff9440", "#c79bff"]
+}
+
+test "the title card says that a board can be tapped or dragged, and still fits a phone" {
+  tab = start_game()
+  tab.reload()
+  expect tab.texts(css(".title-card > p b")) == ["tap it or drag it under the front"]
+  expect_to_fit(tab, ".title-card", ".routes > :last-child")
 }
 
 test "each route starts its own street, with every key working" {

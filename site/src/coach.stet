@@ -12,7 +12,8 @@ pub fn advice(trip: Trip) -> Text {
   match rig.pose.stance {
     :carried if missing > 0 => {
       wanted = missing.with_noun("more board", "more boards")
-      return "Drag {wanted} under the front, and the movers will let go."
+      them = if missing == 1 { "it" } else { "them" }
+      return "Tap {wanted} or drag {them} under the front, and the movers will let go."
     }
     :carried => return "Here we go!"
     :grounded => return "Ouch."

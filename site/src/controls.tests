@@ -3,7 +3,7 @@ import ./playing { advice, color, drag, feed_by_keyboard, feed_until, point, sta
 
 with test_tabs
 
-const needs_one = "Drag 1 more board under the front, and the movers will let go."
+const needs_one = "Tap 1 more board or drag it under the front, and the movers will let go."
 const rolling = "Keep feeding boards under the front."
 const pink = "#ff6b81"
 const purple = "#c79bff"
@@ -39,7 +39,8 @@ test "a board that's dropped far from the front lands on the road, within reach"
 test "a board comes out from under a piano that's held up, but not one that's resting on it" {
   tab = start_game()
   drag(tab, (335.0, 308.0), (250.0, 400.0))
-  expect advice(tab) == "Drag 2 more boards under the front, and the movers will let go."
+  expect advice(tab)
+    == "Tap 2 more boards or drag them under the front, and the movers will let go."
   drag(tab, (177.0, 348.0), (455.0, 313.0))
   drag(tab, (222.0, 342.0), (500.0, 313.0))
   wait(600ms)

@@ -19,7 +19,7 @@ pub view TitleCard() {
     <h1>"Piano " <em>"on"</em> " Skateboards"</h1>
     <p>
       "The movers forgot their dolly. As each board slips out the back, "
-      <b>"drag it under the front"</b>
+      <b>"tap it or drag it under the front"</b>
       ". Tap cats and doors, and arrive with all the keys you can."
     </p>
     <div class="routes">
