@@ -95,8 +95,10 @@ dialog h2 { font: bold 1.8rem/1.1 var(--font-heading); }
 .tuner { align-items: center; padding-block: 0.5rem; border-block: 1px solid #2b223333; outline: none; }
 .tuner p { width: 100%; margin: 0; font-size: 0.9rem; }
 .tour-card .ending { display: flex; flex-wrap: wrap; gap: 0 0.6rem; justify-content: space-between; margin: 0 0 0.3rem; font: bold 1.05rem var(--font-heading); }
-.ledger { max-height: max(100dvh - 30rem, 6rem); }
+.ledger { max-height: max(100dvh - 31rem, 6rem); }
 .ledger :is(th, td) { height: auto; padding: 0.15rem 0.5rem; background: var(--ivory); }
+.tour-card .halls-paid { margin: 0 0 0.3rem; font-size: 0.9rem; text-align: left; }
+.tour-card .scroll-hint { display: flex; gap: 0.3rem; justify-content: center; align-items: center; margin: 0; border-radius: 0 0 0.5rem 0.5rem; background: #ffc233; font-size: 0.85rem; font-weight: 700; }
 .choices small { color: inherit; }
 
 @media (hover: none) {
@@ -109,6 +111,7 @@ dialog h2 { font: bold 1.8rem/1.1 var(--font-heading); }
   .route { padding-block: 0.3rem; }
   .route small { font-size: 0.8rem; line-height: 1.2; }
   .tour-card .choices button { padding-inline: 0.6rem; font-size: 0.9rem; }
+  .tour-card:has(.ledger) .choices button { padding-inline: 0.45rem; }
   .route b, .gauge b { font-size: 1rem; }
   .gauge p { font-size: 0.75rem; }
   .coach { font-size: 0.85rem; }
@@ -127,7 +130,7 @@ dialog h2 { font: bold 1.8rem/1.1 var(--font-heading); }
 /* On a phone that's held sideways, a tour's money goes beside the count. */
 @media (max-height: 32rem) and (orientation: landscape) {
   .tour-card { display: grid; grid-template-columns: 4fr 5fr; gap: 0 1rem; align-items: center; }
-  .ledger { max-height: calc(100dvh - 10rem); }
+  .ledger { max-height: calc(100dvh - 13rem); }
   .tour-card > .choices { grid-column: 1 / 3; }
 }
 

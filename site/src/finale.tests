@@ -15,6 +15,8 @@ fn summary(tab: BrowserTab) -> List<Text> {
 
 fn ledger(tab: BrowserTab) -> Text { tab.texts(css(".ledger td")).join(" ") }
 
+fn scroll_hint(tab: BrowserTab) -> Text { tab.texts(css(".scroll-hint")).join("") }
+
 test "a tour that's ended at its second hall lists both streets, and its purse is remembered" {
   set_time_limit(8m)
   tab = start_tour()
@@ -28,6 +30,7 @@ test "a tour that's ended at its second hall lists both streets, and its purse i
   expect summary(tab) == ["88 of 88 keys working", "You ended the tour.", "Purse $231"]
   expect tab.is_focused(css(".results h2"))
   expect ledger(tab) == "1 78 $164 $3 2 64 $142 $72"
+  expect tab.is_visible("2 halls paid a fee.") and scroll_hint(tab) == ""
   expect_to_fit(tab, ".results", ".choices > :last-child")
 
   tab.click("Copy link")
@@ -63,6 +66,7 @@ test "the clock warns of its last ten seconds, and a missed curtain ends the tou
   wait(2s)
   expect summary(tab) == ["71 of 88 keys working", "You missed the curtain.", "Purse $164"]
   expect ledger(tab) == "1 78 $164 $0 2 71 $0 $0" and tab.texts(css(".choices button")) == choices
+  expect tab.is_visible("1 hall paid a fee.")
   tab.click("Menu")
   expect tab.texts(css(".best")) == ["Best: $164"]
 
@@ -78,9 +82,45 @@ test "a tour ends when its last key breaks, and a new one has a whole piano" {
   tab.key_up("down")
   expect summary(tab) == ["0 of 88 keys working", "The last key broke.", "Purse $0"]
   expect ledger(tab) == "1 0 $0 $0" and tab.texts(css(".choices button")) == choices
+  expect tab.is_visible("No hall paid a fee.") and scroll_hint(tab) == ""
   tab.click("New tour")
   tab.resize(1000, 500)
   expect tab.texts(css(".gauge b")) == ["88", "120 m", "70.0 s"]
   expect tab.texts(css(".distance .wide-only")) is [title] and title.starts_with("Tour No. ")
   expect not tab.is_visible("Tour No. 42")
+}
+
+test "a tour that misses its eleventh curtain says that ten halls paid, and that its list scrolls" {
+  set_time_limit(20m)
+  tab = start_tour()
+  for _ in 0..10 {
+    push_to_the_end(tab)
+    if tab.is_enabled("Mend one") { tab.click(css(".tuner > :last-child")) }
+    tab.click(css("button", showing: "Next hall"))
+  }
+
+  push_to_the_end(tab)
+  expect summary(tab)[1] == "You missed the curtain." and tab.is_visible("10 halls paid a fee.")
+  expect tab.count(css(".ledger tbody tr")) == 11
+  expect_to_fit(tab, ".results", ".choices > :last-child")
+  for (width, height) in [(360, 640), (740, 360)] {
+    tab.resize(width, height)
+    wait(200ms)
+    expect scroll_hint(tab) == "Scroll down for all 11 streets"
+    expect tab.texts(css(".choices button")) == choices
+    (count, list) = (tab.bounding_box(css(".halls-paid")), tab.bounding_box(css(".ledger")))
+    (hint, buttons) = (tab.bounding_box(css(".scroll-hint")), tab.bounding_box(css(".choices")))
+    expect 0.0 < count.y < list.y < hint.y and hint.y + hint.height <= buttons.y
+
+    tab.scroll_by(css(".ledger"), 0.0, 500.0)
+    wait(200ms)
+    last = tab.bounding_box(css(".ledger tbody tr:last-child"))
+    expect scroll_hint(tab) == "Scroll up for all 11 streets"
+      and last.y + last.height < hint.y + 1.0
+    tab.scroll_by(css(".ledger"), 0.0, -500.0)
+  }
+
+  tab.resize(1280, 1000)
+  wait(200ms)
+  expect scroll_hint(tab) == ""
 }

@@ -142,7 +142,12 @@ pub fn advance(seconds: F64, pointer: Point?, wants_brake: Bool, wants_push: Boo
     glove.advance(seconds, edit @trip)
   }
 
-  hand = if pointer is none { @glove.map(glove => layout.glove_spot(@trip, glove)) } else { pointer }
+  hand = if pointer is none {
+    @glove.map(glove => layout.glove_spot(@trip, glove))
+  } else {
+    pointer
+  }
+
   @motion.advance(seconds, @trip, hand)
   @effects.advance(seconds, @trip)
   events = @trip.take_events()
@@ -180,7 +185,9 @@ pub fn is_spoken_for(id: BoardId) -> Bool { (@glove else Glove {}).is_spoken_for
 
 // The glove drops any board that it has, and the waiting taps go with it.
 pub fn dismiss_glove() {
-  if @glove.take() is some(glove) and glove.errand != :rest { @trip.release(:on_the_road(glove.offset, glove.lane)) }
+  if @glove.take() is some(glove) and glove.errand != :rest {
+    @trip.release(:on_the_road(glove.offset, glove.lane))
+  }
 }
 
 pub fn send_glove_for(id: BoardId) {

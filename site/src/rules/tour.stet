@@ -53,6 +53,8 @@ pub fn Tour.hall(self) -> Int {
   if @stage == :on_the_road { @legs.size + 1 } else { @legs.size }
 }
 
+pub fn Tour.halls_paid(self) -> Int { @legs.count(leg => leg.fee.total() > 0) }
+
 pub fn Tour.new_trip(self) -> Trip {
   claim identical(result.keys, @keys)
   claim result.street.length == 120.0 and result.street.seed == seed_for(@number, @hall())
