@@ -1,6 +1,8 @@
 // Page tests of tapping a board.
 import test_tabs { BrowserTab, css, wait }
-import ./playing { advice, color, drag, feed_until, point, start_game, start_tour, tap }
+import ./playing {
+  advice, color, drag, feed_by_keyboard, feed_until, point, start_game, start_tour, tap,
+}
 
 with test_tabs
 
@@ -247,4 +249,24 @@ test "a tap on a cat with a loose board beside it shoos the cat, and sends no bo
   expect advice(tab) == rolling
   wait(1.5s)
   expect color(tab, 511.0, 368.0) == Deck.yellow.paint
+}
+
+test "taps that are left over at a hall don't carry into the next street" {
+  set_time_limit(5m)
+  tab = start_tour()
+  tab.key_down("down")
+  while tab.texts(css(".distance b")) is not ["3 m" | "2 m" | "1 m"] {
+    feed_by_keyboard(tab)
+    wait(300ms)
+  }
+
+  // The board under the piano's middle can't come free before the hall.
+  tap(tab, 169.0, 404.0)
+  wait(3s)
+  tab.key_up("down")
+  tab.click("Next hall (65 seconds)")
+  tab.resize(1000, 500)
+  wait(2s)
+  expect Deck.all.all(deck => is_unmoved(tab, deck)) and are_movers_waiting(tab)
+  expect marked(tab).is_empty()
 }
