@@ -27,7 +27,7 @@ pub var tour: Tour? = none
 
 // The glove appears for the keyboard or a tap, and goes when a drag takes over. Behind the title
 // card, it plays by itself.
-pub var glove: Glove? = Glove {}
+pub var glove: Glove? = Glove()
 
 // The street or the tour that the page's link names, until it has been played.
 pub var invitation = address.from_link()
@@ -115,7 +115,7 @@ pub fn end_tour() {
 
 fn set_out(take on_tour: Tour) { begin(:playing, on_tour.new_trip(), none, new_tour: on_tour) }
 
-pub fn show_title() { begin(:title, trip_in_progress(), Glove {}) }
+pub fn show_title() { begin(:title, trip_in_progress(), Glove()) }
 
 fn begin(first_phase: Phase, take new_trip: Trip, new_glove: Glove?, take new_tour: Tour? = none) {
   @phase = first_phase
@@ -181,7 +181,7 @@ pub fn shoo(nuisance: Nuisance) { @trip.shoo(nuisance) }
 
 pub fn is_glove_busy() -> Bool { @glove is some(glove) and glove.is_busy() }
 
-pub fn is_spoken_for(id: BoardId) -> Bool { (@glove else Glove {}).is_spoken_for(id, @trip) }
+pub fn is_spoken_for(id: BoardId) -> Bool { (@glove else Glove()).is_spoken_for(id, @trip) }
 
 // The glove drops any board that it has, and the waiting taps go with it.
 pub fn dismiss_glove() {
@@ -191,12 +191,12 @@ pub fn dismiss_glove() {
 }
 
 pub fn send_glove_for(id: BoardId) {
-  if @glove is none { @glove = Glove {} }
+  if @glove is none { @glove = Glove() }
   if edit @glove is some(glove) { glove.send_for(id, @trip) }
 }
 
 pub fn send_glove_back() {
-  if @glove is none { @glove = Glove {} }
+  if @glove is none { @glove = Glove() }
   if edit @glove is some(glove) { glove.fetch() }
 }
 

@@ -10,12 +10,28 @@ const glove_speed = 8.0
 // The keyboard has the handiest board fetched and then delivered. A tap has its own board brought.
 pub type Errand = rest | fetch | deliver | bring(BoardId)
 
-pub data Glove {
-  offset: F64 = 0.0,
-  lane: F64 = 0.5,
-  errand: Errand = :rest,
+pub type Glove {
+  pub readonly offset: F64 = 0.0,
+  pub readonly lane: F64 = 0.5,
+  pub readonly errand: Errand = :rest,
   // The tapped boards that it hasn't set out for yet, in the order tapped.
-  waiting: List<BoardId> = [],
+  pub readonly waiting: List<BoardId> = [],
+}
+  // However often a board is tapped, it's never owed two feeds.
+  claim every later in 0..@waiting.size {
+    every earlier in 0..later { @waiting[earlier] != @waiting[later] }
+  }
+  claim if @errand is :bring(id) { not @waiting.has(id) }
+
+pub fn Glove.new() -> Glove { Glove {} }
+
+// The tapped boards that have yet to be fed, in turn.
+spec fn Glove.owed(self) -> [BoardId] {
+  if @errand is :bring(id) { [id] + @waiting } else { @waiting }
+}
+
+spec fn Glove.waits_for_board_in_hand(self, trip: Trip) -> Bool {
+  trip.grip is some(id) and @waiting.has(id)
 }
 
 pub fn Glove.is_busy(self) -> Bool { @errand != :rest or not @waiting.is_empty() }
@@ -25,6 +41,9 @@ pub fn Glove.is_spoken_for(self, id: BoardId, trip: Trip) -> Bool {
 }
 
 pub fn Glove.send_for(edit self, id: BoardId, trip: Trip) {
+  spec adds_nothing = (old self).owed().has(id) or trip.grip == some(id)
+  claim if adds_nothing { identical(self, old self) } else { @owed() == (old self).owed() + [id] }
+
   if @is_spoken_for(id, trip) { return }
   @waiting.push(id)
   @take_next_tap(trip)
@@ -38,6 +57,8 @@ fn Glove.take_next_tap(edit self, trip: Trip) {
 }
 
 pub fn Glove.fetch(edit self) {
+  claim @waiting.is_empty() and (old @errand == :rest or @errand == old @errand)
+
   @waiting.clear()
   if @errand == :rest { @errand = :fetch }
 }
@@ -48,6 +69,32 @@ pub fn Glove.deliver(edit self) {
 }
 
 pub fn Glove.advance(edit self, seconds: F64, edit trip: Trip) {
+  spec was_owed = (old self).owed()
+  spec is_for_taps = old @errand is :rest | :bring(_)
+  spec fed_before = old trip.tally.feeds
+
+  // Unless the keyboard sent it, the glove moves no board but the one whose turn it is.
+  claim if is_for_taps {
+    every id: BoardId {
+      was_owed.first() == some(id) or identical(trip.rig.boards[id], old trip.rig.boards[id])
+    }
+  }
+
+  // Feeding that board uses up its tap, and nothing else does.
+  claim if is_for_taps and trip.tally.feeds == fed_before { @owed() == was_owed }
+  claim if is_for_taps and trip.tally.feeds != fed_before {
+    trip.tally.feeds == fed_before + 1
+      and was_owed.size > 0
+      and trip.rig.boards[was_owed[0]].place == :in_line
+      and @owed() == was_owed[1..]
+  }
+
+  // Even when the keyboard sent it, the glove isn't left to go back for a board that it just fed.
+  claim if not (old self).waits_for_board_in_hand(old trip) {
+    not @waits_for_board_in_hand(trip)
+      and if trip.tally.feeds != fed_before and old trip.grip is some(id) { not @owed().has(id) }
+  }
+
   @take_next_tap(trip)
   id = match @errand {
     :rest => return
@@ -80,7 +127,7 @@ pub fn Glove.take_charge(edit self, edit trip: Trip) {
 
 // Gives a trip that has got as far as its first hill.
 pub fn trip_in_progress() -> Trip {
-  var trip = Trip(:allegro, 7), glove = Glove {}
+  var trip = Trip(:allegro, 7), glove = Glove()
   while trip.rig.distance < 16.0 {
     glove.take_charge(edit trip)
     glove.advance(0.05, edit trip)

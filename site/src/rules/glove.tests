@@ -12,7 +12,7 @@ fn Glove.work(edit self, frames: Int, edit trip: Trip) {
 }
 
 test "the glove holds on to a board until it's told to deliver it" {
-  var trip = Trip(:adagio, 1), glove = Glove {}
+  var trip = Trip(:adagio, 1), glove = Glove()
   glove.deliver()
   glove.work(100, edit trip)
   expect trip.grip is none and trip.tally.feeds == 0
@@ -25,7 +25,7 @@ test "the glove holds on to a board until it's told to deliver it" {
 }
 
 test "the glove is quick enough to deliver a perfect piano" (route: Route, seed: u16) {
-  var trip = Trip(route, seed), glove = Glove {}
+  var trip = Trip(route, seed), glove = Glove()
   while not trip.is_over() {
     glove.fetch()
     glove.deliver()
@@ -50,7 +50,7 @@ fn Glove.boards_fed(edit self, frames: Int, edit trip: Trip) -> List<BoardId> {
 }
 
 test "the glove passes two handier boards for a tapped one, at eight meters a second" {
-  var trip = Trip(:adagio, 1), glove = Glove {}
+  var trip = Trip(:adagio, 1), glove = Glove()
   glove.send_for(pink, trip)
 
   // It's 4.05 meters there, or 26 frames, and then 5.55 to the nose, or 35.
@@ -61,7 +61,7 @@ test "the glove passes two handier boards for a tapped one, at eight meters a se
 }
 
 test "tapped boards are fed in turn, and tapping one again adds nothing" {
-  var trip = Trip(:adagio, 1), glove = Glove {}
+  var trip = Trip(:adagio, 1), glove = Glove()
   for id in [yellow, yellow, pink, turquoise, pink, yellow] {
     glove.send_for(id, trip)
     glove.work(5, edit trip)
@@ -73,7 +73,7 @@ test "tapped boards are fed in turn, and tapping one again adds nothing" {
 }
 
 test "a tapped board that's bearing weight stays put, and the taps outlast the crash" {
-  var trip = Trip(:adagio, 1), glove = Glove {}
+  var trip = Trip(:adagio, 1), glove = Glove()
   glove.send_for(pink, trip)
   glove.work(100, edit trip)
   for id in [pink, turquoise, yellow] { glove.send_for(id, trip) }
@@ -83,7 +83,7 @@ test "a tapped board that's bearing weight stays put, and the taps outlast the c
 }
 
 test "the keyboard forgets the waiting taps, but not the board that the glove has set out for" {
-  var trip = Trip(:adagio, 1), glove = Glove {}
+  var trip = Trip(:adagio, 1), glove = Glove()
   for id in [yellow, pink] { glove.send_for(id, trip) }
   glove.work(each(0, 10, 30), edit trip)
   glove.fetch()
@@ -91,7 +91,7 @@ test "the keyboard forgets the waiting taps, but not the board that the glove ha
 }
 
 test "taps wait behind a board that the keyboard has snatched" {
-  var trip = Trip(:adagio, 1), glove = Glove {}
+  var trip = Trip(:adagio, 1), glove = Glove()
   glove.fetch()
   glove.work(50, edit trip)
   for id in [turquoise, pink] { glove.send_for(id, trip) }
@@ -101,7 +101,7 @@ test "taps wait behind a board that the keyboard has snatched" {
 }
 
 test "a board that's tapped as the keyboard reaches for it is fed once" {
-  var trip = Trip(:adagio, 1), glove = Glove {}
+  var trip = Trip(:adagio, 1), glove = Glove()
   glove.fetch()
   if each(false, true) { glove.deliver() }
   for id in [pink, turquoise] { glove.send_for(id, trip) }
@@ -109,7 +109,7 @@ test "a board that's tapped as the keyboard reaches for it is fed once" {
 }
 
 test "a tap waits while another hand has a board" {
-  var trip = Trip(:adagio, 1), glove = Glove {}
+  var trip = Trip(:adagio, 1), glove = Glove()
   trip.grab(yellow)
   for id in [yellow, pink] { glove.send_for(id, trip) }
   expect glove.boards_fed(100, edit trip).is_empty() and glove.waiting == [pink]
@@ -122,7 +122,7 @@ test "whichever boards are tapped and when, each is fed once, in the order tappe
   seed: u16,
   taps: List<(BoardId, u8)>,
 ) {
-  var trip = Trip(route, seed), glove = Glove {}
+  var trip = Trip(route, seed), glove = Glove()
   var asked = List<BoardId>(), fed = List<BoardId>()
   for (id, frames) in taps {
     if not asked[fed.size..].has(id) { asked.push(id) }

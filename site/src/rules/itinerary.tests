@@ -24,7 +24,7 @@ type Habit = rearmost | foremost | keyboard
 
 // Plays a third street at 1.3 seconds a board, slamming every door and shooing every cat.
 fn keys_lost(tour: TourNumber, habit: Habit, wants_push: Bool) -> Int {
-  var trip = Trip.down(street_to(tour, 3), Keys(), none), glove = Glove {}
+  var trip = Trip.down(street_to(tour, 3), Keys(), none), glove = Glove()
   while not trip.is_over() {
     loose = from_the_back(trip.rig.boards, :loose)
     if habit == :keyboard {

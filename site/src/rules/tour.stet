@@ -92,6 +92,10 @@ pub fn Tour.settle(edit self, trip: Trip) {
   claim if is_due { identical(@keys, trip.keys) and @hall() == old @hall() }
   claim if is_due { @purse == old @purse + (fee_earned_by(trip) else 0) }
   claim if is_due {
+    @halls_paid() == old @halls_paid() + if fee_earned_by(trip) is none { 0 } else { 1 }
+  }
+
+  claim if is_due {
     match @stage {
       :at_the_hall => fee_earned_by(trip) is not none
       :ended(:last_key) => trip.keys.working() == 0
@@ -140,6 +144,7 @@ pub fn Tour.mend(edit self, wanted: Size) {
   spec mended = min(wanted, old @mendable())
   claim @keys.has_regained(mended, old @keys) and @purse == old @purse - 3 * mended
   claim @stage == old @stage and @hall() == old @hall()
+  claim @halls_paid() == old @halls_paid()
   claim old @stage == :at_the_hall or identical(self, old self)
 
   count = min(wanted, @mendable())
