@@ -73,7 +73,7 @@ pub fn press(event: PointerEvent) {
       board,
       pixel,
       time: event.time_stamp,
-      is_repeat: game.is_spoken_for(board),
+      is_repeat: game.is_spoken_for(board) or game.is_on_carried_board(point),
     }
 
     if @drag is not none { return }

@@ -31,11 +31,18 @@ pub fn glove_spot(trip: Trip, glove: Glove) -> Point {
 
 pub fn feed_spot(trip: Trip) -> Point { beside_piano(trip, feed_offset(trip.rig.boards)) }
 
-// A loose board wins a close call, since that's nearly always the one that was meant.
-pub fn board_near(trip: Trip, point: Point) -> BoardId? {
+// A loose board wins a close call, since that's nearly always the one that was meant. A board
+// that's in hand counts as being where it was picked up, unless its `carrier` is given.
+pub fn board_near(trip: Trip, point: Point, carrier: Glove? = none) -> BoardId? {
   var candidates = List<(BoardId, F64)>()
   for id in 0..board_count {
-    miss = (board_spot(trip, id) - Point(0.0, 0.2)).distance_to(point)
+    at = if carrier is some(glove) and trip.rig.held() == some(id) {
+      beside_piano(trip, glove.offset, lane: glove.lane)
+    } else {
+      board_spot(trip, id)
+    }
+
+    miss = (at - Point(0.0, 0.2)).distance_to(point)
     handicap = if trip.rig.boards[id].place == :loose { 0.0 } else { 0.35 }
     if miss < grab_radius { candidates.push((id, miss + handicap)) }
   }

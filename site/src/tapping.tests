@@ -148,6 +148,18 @@ test "a second tap that begins while its board is carried adds nothing, though i
   expect in_line(tab) == [:orange, :purple, :pink] and advice(tab) == rolling
 }
 
+test "a tap on a carried board doesn't send for the board that it's passing" {
+  tab = start_game()
+  tap_each(tab, [:pink])
+  wait(1.1s)
+  expect decks_along(tab, 303.0, 330, 410).has(:pink)
+  tap(tab, 375.0, 303.0)
+  wait(100ms)
+  expect marked(tab).is_empty()
+  wait(800ms)
+  expect in_line(tab) == [:orange, :purple, :pink] and advice(tab) == rolling
+}
+
 test "a drag drops the glove's board, and forgets the waiting taps" {
   tab = start_game()
   tab.key_down("space")
