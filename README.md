@@ -5,7 +5,7 @@ The movers forgot their dolly, so an upright piano is riding down to the concert
 It's a game on a 2D canvas, written in Stet. Stet's pages are experimental, and this one has been tried only in Chromium.
 
     stet run --watch    # serves it at http://127.0.0.1:8080, with Node 22.15 or later
-    stet test           # the page tests need Chromium
+    stet test           # the page tests need Chromium, and take several minutes
     stet prove
 
 ## How to play
@@ -39,7 +39,7 @@ A trip ends at the hall, or when the last key breaks. On a single trip, a piano 
 Tap any board, and the keyboard's glove fetches that very board and feeds it, at its usual speed.
 
 - **A tap** is a press that's let go within 0.3 seconds, and was never more than 10 pixels from where it began. Anything else is a drag. Both pick the board that was there at the press, and a cat or a door comes first.
-- **Taps wait their turn** while the glove is busy or another finger is dragging. Each waiting board shows its number in the queue. A tap adds nothing if, as it begins or ends, its board is waiting, is being fetched for an earlier tap, or is in hand.
+- **Taps wait their turn** while the glove is busy or another finger is dragging. Each waiting board shows its number in the queue. A tap adds nothing if, as it begins or ends, its board is waiting, is being fetched for an earlier tap, or is in hand. Nor does a tap on a board that the glove is carrying past another.
 - **A tapped board that's bearing weight** stays put. The glove holds on until it's free, and later taps wait.
 - **A drag** forgets the taps, and drops the glove's board where it is. A press picks its board up at once, unless the glove is busy. Then it does so as soon as it can't be a tap.
 - **←** forgets the waiting taps, but the glove still feeds a tapped board that it has set out for. A board that ← has snatched waits for →, and taps wait behind it. If that board is tapped before the glove gets to it, it's fed, once.
@@ -91,7 +91,7 @@ They're all in site/src/rules, which knows nothing about the page. The claims ta
 **The purse is the fees less $3 for each key mended, and is never negative. A hall pays once, and only if it's reached on time with a working key.**
 
 - Proved: the purse always equals the streets' recorded fees less $3 for each recorded repair, and is never negative. It starts empty, and only the end of a street or the tuner changes it.
-- Proved: the end of a street adds $1 a working key and $2 a whole second left if the piano is at the hall with a working key and the curtain wasn't missed. Otherwise it adds nothing, and the tour ends. Only a finished trip down the current street counts, a tour never goes back to a street, and one that has ended never changes.
+- Proved: the end of a street adds $1 a working key and $2 a whole second left if the piano is at the hall with a working key and the curtain wasn't missed. Otherwise it adds nothing, and the tour ends. The count of halls that paid goes up by one in the first case, and neither the second nor the tuner changes it. Only a finished trip down the current street counts, a tour never goes back to a street, and one that has ended never changes.
 - Proved: each street's clock starts at the time that it allows. Each step of a running clock takes off just that step, and misses the curtain only if it would go past zero. No move puts time back, or undoes a missed curtain.
 - Only tested: that the clock starts when the movers let go and keeps pace with the trip, and that the best purse is saved.
 
@@ -101,12 +101,18 @@ They're all in site/src/rules, which knows nothing about the page. The claims ta
 - Proved: the tuner mends the lowest broken keys and breaks none, for $3 each. That's as many as were asked for, unless fewer are broken or can be paid for.
 - Only tested: that the page hands back the same trip that the tour sent out.
 
+**A tap feeds only the board that was tapped, and once at most.**
+
+- Proved: sending the glove for a board puts it last in the queue, unless it's already there or in hand, so no board is ever there twice.
+- Proved: unless the keyboard sent it, the glove moves no board but the one whose turn it is, and that board leaves the queue exactly when the glove feeds it. If the keyboard has it feed a waiting board, that leaves the queue too. ← empties the queue, apart from a board that the glove has set out for.
+- Only tested: telling a tap from a drag, which board a press picks, that the glove gets there and how fast, that a drag or a new trip forgets the taps, and that dragging and the keyboard play as they did before there were taps.
+
 **Where the proofs stop.** They reach as far as the five calls by which the page changes a trip: `grab`, `release`, `shoo`, `advance` and `take_events`. A sixth would have to keep the rules about the cost of crashes and doors, broken keys and the hand, but would need its own claims about tipping and the final count. The claims say nothing of a call that panics, and the tilt's range is checked at run time. They don't rule out a NaN either, and the final count is proved only if the speed isn't one, or negative. Trips with generated moves test that none of that happens.
 
-The streets, the cats, the drains, the second that a door gives, what pushing gains and costs, the controls and everything that the page shows are tested and not proved. The page tests play a whole trip and tours to each of their three endings, and read the boards, the bar, the plumb bob and the keys back from the canvas. No test listens to the sound.
+The streets, the cats, the drains, the second that a door gives, what pushing gains and costs, the controls and everything that the page shows are tested and not proved. The page tests play a whole trip and tours to each of their three endings, one of them eleven streets long, and read the boards, the bar, the plumb bob and the keys back from the canvas. No test listens to the sound.
 
 ## The code
 
-In site/src, game.stet holds the state, controls.stet takes the input, draw/ paints the canvas, and app.stet puts the views together. A tour's streets, clock and money are in rules/itinerary.stet, curtain.stet and tour.stet, and its cards are hall.stet and finale.stet.
+In site/src, game.stet holds the state, controls.stet takes the input, rules/glove.stet queues the taps, draw/ paints the canvas, and app.stet puts the views together. A tour's streets, clock and money are in rules/itinerary.stet, curtain.stet and tour.stet, and its cards are hall.stet and finale.stet.
 
-The page uses Stet's look, icons, dialogs, toasts, shortcuts and data table. It leaves out extra/sortable and extra/gestures, which reorder lists and pan pictures, since a board is a shape on a canvas that's dragged to a moving place. It has no tooltips, because its only two icons are the usual ones for sound and pause.
+The page uses Stet's look, icons, dialogs, toasts, shortcuts and data table. It leaves out extra/sortable and extra/gestures, which reorder lists and pan pictures, since a board is a shape on a canvas that's dragged to a moving place. Nor do the taps of extra/gestures fit, since they're for one pointer at a time, and their limits can't be set. It has no tooltips, because its only two icons are the usual ones for sound and pause.
