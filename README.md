@@ -60,18 +60,18 @@ A tour takes one piano to hall after hall, against the clock, for money. Its num
 
 ## The rules that it keeps
 
-They're all in site/src/rules, which knows nothing about the page. The claims take "support", "beyond", "balance point" and "bears weight" from rulebook.stet, which shares no function or constant with the code. So to change one of those on purpose, change it in both. A tour's street is a trip like any other, so the first four rules hold there too, pushing or not.
+They're all in site/src/rules, which knows nothing about the page. There, rulebook.stet defines "support", "beyond", "balance point" and "bears weight" for the proofs, and shares no function or constant with the code. So to change one of those on purpose, change it in both. The first four rules hold on single trips and on tour, pushing or not.
 
 **The piano starts to tip only when its balance point, allowing for acceleration, passes beyond its supports.**
 
 - Proved: the piano starts to tip, and its tilt grows, only while that point is past every board under it, or off its base. Until the trip ends, a level piano stays level for exactly as long as the point is over its supports.
-- Proved: the point is the rulebook's, for the slope under the piano, its center of mass and the change in speed that really happened. The boards that count as supports are the rulebook's too, and the span that's given to the bar covers exactly the points at which the piano can balance.
-- Proved: a rolling piano always rests on a board, and tips about the edge of its last support. It crashes only with that point beyond its supports, and the movers take it only after a crash or at the end of the trip. In each step of a trip, one that has crashed stays down until it has stopped.
+- Proved: the balance point follows the rulebook's formula, from the slope, the piano's center of mass and its real change in speed. The two ends that are worked out for the bar are exactly the limits within which the piano can balance.
+- Proved: a rolling piano always rests on a board, and tips about the edge of its last support. It crashes only with its balance point beyond its supports, and then stays down until it has stopped or the trip ends. The movers pick it up only after a crash or at the end of the trip.
 - Only tested: that the formula is good physics, that the slope is that of the road that's drawn, the cat's share of the weight, the jolts, the brake and the push, and how fast the piano falls.
 
 **A board bearing weight can't be pulled out.**
 
-- Proved: a pull succeeds exactly when the board bears no weight and the hand is empty. No other move puts a board in hand, and it's always the one that the player took hold of.
+- Proved: a pull succeeds exactly when the board bears no weight and no other is in hand. Nothing but a pull puts a board in hand, and it's always the one that the player or the glove took hold of.
 - Proved: every board under the piano bears weight, unless the movers have lifted it, or it has tipped far enough to show daylight over that board. No pull takes any support from a piano that's level or coming back to level, or the edge that a tipping one turns on.
 - Only tested: that a board which is tugged while it's stuck comes away once it's free.
 - The rule is about the player: a drain can still knock a loaded board out.
@@ -79,8 +79,8 @@ They're all in site/src/rules, which knows nothing about the page. The claims ta
 **There are always five boards.**
 
 - They're an array of five, so the compiler sees to that.
-- Proved: at most one is in hand. Letting go empties the hand and moves no other board, and the board joins the line exactly when it's let go at the nose. The supports then reach to within half a meter of the nose.
-- Only tested: exactly where it lands, that boards stay in view, that a stray one doesn't get back under the piano, and that all five are drawn.
+- Proved: at most one is in hand. Letting it go moves no other board, and it joins the line of boards under the piano exactly when it's let go at the nose. The supports then reach to within half a meter of the nose.
+- Only tested: how near counts as "at the nose", exactly where a board lands, that boards stay in view, that a stray one doesn't get back under the piano, and that all five are drawn.
 
 **Working and broken keys add up to eighty-eight.**
 
@@ -91,8 +91,9 @@ They're all in site/src/rules, which knows nothing about the page. The claims ta
 **The purse is the fees less $3 for each key mended, and is never negative. A hall pays once, and only if it's reached on time with a working key.**
 
 - Proved: the purse always equals the streets' recorded fees less $3 for each recorded repair, and is never negative. It starts empty, and only the end of a street or the tuner changes it.
-- Proved: the end of a street adds $1 a working key and $2 a whole second left if the piano is at the hall with a working key and the curtain wasn't missed. Otherwise it adds nothing, and the tour ends. The count of halls that paid goes up by one in the first case, and neither the second nor the tuner changes it. Only a finished trip down the current street counts, a tour never goes back to a street, and one that has ended never changes.
-- Proved: each street's clock starts at the time that it allows. Each step of a running clock takes off just that step, and misses the curtain only if it would go past zero. No move puts time back, or undoes a missed curtain.
+- Proved: the end of a street adds $1 a working key and $2 a whole second left if the piano is at the hall with a working key and the curtain wasn't missed. Otherwise it adds nothing, and the tour ends. Each fee adds one to the count of halls that paid, and nothing else changes that count.
+- Proved: only a finished trip down the current street can pay, a tour never goes back to a street, and a tour that has ended never changes.
+- Proved: each street's clock starts with that street's full time. A running clock counts down by just the time that it's told has passed, and the curtain is missed only if that would take it below zero. No move puts time back, or undoes a missed curtain.
 - Only tested: that the clock starts when the movers let go and keeps pace with the trip, and that the best purse is saved.
 
 **Only the tuner mends a key, at a hall. Otherwise each street starts with exactly the keys that the last one left.**
@@ -103,11 +104,16 @@ They're all in site/src/rules, which knows nothing about the page. The claims ta
 
 **A tap feeds only the board that was tapped, and once at most.**
 
-- Proved: sending the glove for a board puts it last in the queue, unless it's already there or in hand, so no board is ever there twice.
-- Proved: unless the keyboard sent it, the glove moves no board but the one whose turn it is, and that board leaves the queue exactly when the glove feeds it. If the keyboard has it feed a waiting board, that leaves the queue too. ← empties the queue, apart from a board that the glove has set out for.
-- Only tested: telling a tap from a drag, which board a press picks, that the glove gets there and how fast, that a drag or a new trip forgets the taps, and that dragging and the keyboard play as they did before there were taps.
+- Proved: once the page has chosen a board for a tap, that board goes last in the queue of taps, unless it's already there or in hand. No board is ever there twice.
+- Proved: while it's working on taps, the glove moves only the board whose turn it is, and that board leaves the queue exactly when the glove feeds it. ← empties the queue, apart from a board that the glove has set out for.
+- Only tested: that the page chooses the board that was tapped, and tells a tap from a drag. So is that the glove gets there and how fast, and that a drag or a new trip forgets the taps.
+- Only tested, when taps are mixed with the keyboard or a drag: that waiting taps keep their turn, and that no board is fed twice.
 
-**Where the proofs stop.** They reach as far as the five calls by which the page changes a trip: `grab`, `release`, `shoo`, `advance` and `take_events`. A sixth would have to keep the rules about the cost of crashes and doors, broken keys and the hand, but would need its own claims about tipping and the final count. The claims say nothing of a call that panics, and the tilt's range is checked at run time. They don't rule out a NaN either, and the final count is proved only if the speed isn't one, or negative. Trips with generated moves test that none of that happens.
+**Where the proofs stop.** They cover the tour, the glove and the five calls by which the page changes a trip: `grab`, `release`, `shoo`, `advance` and `take_events`. A sixth call would be held to the rules about keys and the board in hand, but would need its own claims about tipping and the final count.
+
+A trip moves in steps of up to a hundredth of a second. The balance point's formula, the growing tilt and what counts as a crash are proved for one such step. That `advance` takes those steps, and so that the piano moves at all, is only tested.
+
+The proofs say nothing of a call that panics, and the tilt's range is checked as the game runs. Nor do they rule out a figure that's not a number (NaN), and the count is proved final only if the speed is a number, and not negative. Trips with generated moves test that none of that happens.
 
 The streets, the cats, the drains, the second that a door gives, what pushing gains and costs, the controls and everything that the page shows are tested and not proved. The page tests play a whole trip and tours to each of their three endings, one of them eleven streets long, and read the boards, the bar, the plumb bob and the keys back from the canvas. No test listens to the sound.
 
