@@ -46,6 +46,11 @@ fn marked(tab: BrowserTab) -> List<Deck> {
   Deck.all.filter(deck => color(tab, deck.x - 10.0, deck.y - 28.0) == "#b8f5cf")
 }
 
+// Whether any board under the piano has a tag.
+fn is_line_marked(tab: BrowserTab) -> Bool {
+  List.filled_by(40, i => color(tab, 290.0 + 5.0 * F64(i), 280.0)).has("#b8f5cf")
+}
+
 fn are_movers_waiting(tab: BrowserTab) -> Bool { advice(tab).ends_with("the movers will let go.") }
 
 test "the glove feeds a tapped board, and leaves the two that it passes" {
@@ -183,6 +188,38 @@ test "the left arrow forgets the waiting taps" {
   expect marked(tab).is_empty()
   wait(2.9s)
   expect in_line(tab) == [:orange, :purple, :yellow] and is_unmoved(tab, :pink)
+}
+
+// Feeds turquoise, and taps it again once it's under the nose.
+fn start_with_stray_tap() -> BrowserTab {
+  tab = start_game()
+  tap_each(tab, [:turquoise])
+  wait(1.5s)
+  tap(tab, 428.0, 308.0)
+  tab
+}
+
+test "later taps go ahead of a board that's bearing weight, which is fed once it slips out" {
+  set_time_limit(2m)
+  tab = start_with_stray_tap()
+  tap_each(tab, [:yellow, :pink])
+  wait(5s)
+  expect tab.texts(css(".key-count b")) == ["88"]
+  expect in_line(tab) == [:turquoise, :yellow, :pink] and is_line_marked(tab)
+
+  // The street has begun to slope by now.
+  wait(2.5s)
+  expect decks_along(tab, 315.0, 400, 480) == [:turquoise] and not is_line_marked(tab)
+}
+
+test "the glove lets go of a board that's bearing weight for a later tap, or for the left arrow" {
+  set_time_limit(2m)
+  (uses_keys, tab) = (each(false, true), start_with_stray_tap())
+  wait(1s)
+  if uses_keys { feed_by_keyboard(tab) } else { tap_each(tab, [:yellow]) }
+  wait(2s)
+  expect in_line(tab).last() == some(:yellow) and is_line_marked(tab) != uses_keys
+  expect (advice(tab) == rolling) == uses_keys
 }
 
 test "taps outlast a pause, but not starting over" {

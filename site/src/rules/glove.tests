@@ -82,6 +82,34 @@ test "a tapped board that's bearing weight stays put, and the taps outlast the c
   expect glove.boards_fed(1000, edit trip) == [pink, turquoise, yellow]
 }
 
+// Feeds turquoise, taps it again under the nose, and gives the glove a second to get there.
+fn after_stray_tap() -> (Trip, Glove) {
+  var trip = Trip(:adagio, 5), glove = Glove()
+  for frames in [75, 50] {
+    glove.send_for(turquoise, trip)
+    glove.work(frames, edit trip)
+  }
+
+  expect trip.rig.bears_weight(turquoise) and trip.tally.feeds == 1
+  (trip, glove)
+}
+
+test "a later tap goes ahead of a board that's bearing weight, which is fed once it's free" {
+  var (trip, glove) = after_stray_tap()
+  glove.send_for(yellow, trip)
+  expect glove.boards_fed(100, edit trip) == [yellow]
+  while trip.rig.bears_weight(turquoise) { expect glove.boards_fed(1, edit trip).is_empty() }
+  expect glove.boards_fed(1000, edit trip) == [turquoise] and not glove.is_busy()
+}
+
+test "the keyboard forgets the tap on a board that's bearing weight, and snatches the handiest" {
+  var (trip, glove) = after_stray_tap()
+  glove.fetch()
+  glove.deliver()
+  expect glove.boards_fed(100, edit trip) == [yellow] and not glove.is_busy()
+  expect glove.boards_fed(1000, edit trip).is_empty()
+}
+
 test "the keyboard forgets the waiting taps, but not the board that the glove has set out for" {
   var trip = Trip(:adagio, 1), glove = Glove()
   for id in [yellow, pink] { glove.send_for(id, trip) }
