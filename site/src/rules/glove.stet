@@ -2,6 +2,7 @@
 // over a board as a hand on a mouse does.
 import ./boards { BoardId, feed_offset, from_the_back }
 import ./point { approach }
+import ./rulebook { is_loaded }
 import ./trip { Trip }
 
 // This is in meters a second.
@@ -28,6 +29,16 @@ pub fn Glove.new() -> Glove { Glove {} }
 // The tapped boards that have yet to be fed, in turn.
 spec fn Glove.owed(self) -> [BoardId] {
   if @errand is :bring(id) { [id] + @waiting } else { @waiting }
+}
+
+spec fn is_free(id: BoardId, trip: Trip) -> Bool {
+  not is_loaded(trip.rig.boards[id], trip.rig.pose)
+}
+
+// The free board that the glove has set out for, or else the earliest tapped one that's free.
+spec fn Glove.is_due(self, id: BoardId, trip: Trip) -> Bool {
+  if @errand is :bring(chosen) and is_free(chosen, trip) { return id == chosen }
+  @owed().first_where(tapped => is_free(tapped, trip)) == some(id)
 }
 
 spec fn Glove.waits_for_board_in_hand(self, trip: Trip) -> Bool {
@@ -72,6 +83,14 @@ pub fn Glove.advance(edit self, seconds: F64, edit trip: Trip) {
   spec was_owed = (old self).owed()
   spec is_for_taps = old @errand is :rest | :bring(_)
   spec fed_before = old trip.tally.feeds
+
+  // Only the keyboard or a drag can keep the glove from a tapped board that's free.
+  spec is_dragged = old @errand == :rest and old trip.grip is not none
+  claim every id: BoardId {
+    if is_for_taps and not is_dragged and (old self).is_due(id, old trip) {
+      @errand == :bring(id) or trip.tally.feeds > fed_before
+    }
+  }
 
   // Unless the keyboard sent it, the glove moves no board but the one whose turn it is.
   claim if is_for_taps {

@@ -161,3 +161,37 @@ test "whichever boards are tapped and when, each is fed once, in the order tappe
   fed += glove.boards_fed(1500, edit trip)
   expect fed == asked[..fed.size] and (fed.size == asked.size or trip.is_over())
 }
+
+test "whichever boards are tapped and when, the earliest that's free is fed next, without delay" (
+  route: Route,
+  seed: u16,
+  taps: List<(BoardId, u8)>,
+) {
+  var trip = Trip(route, seed), glove = Glove()
+  var asked = List<BoardId>(), due: BoardId? = none, frames_due = 0
+  for turn, (id, frames) in taps {
+    if not asked.has(id) { asked.push(id) }
+    glove.send_for(id, trip)
+    for frame in 0..=if turn == taps.size - 1 { 1500 } else { Int(frames) } {
+      if frame > 0 { trip.advance(0.02, false) }
+      if trip.is_over() { return }
+      if due is none or due is some(board) and trip.rig.bears_weight(board) {
+        due = asked.first_where(board => not trip.rig.bears_weight(board))
+        frames_due = 0
+      }
+
+      if frame == 0 { continue }
+      (held, feeds) = (trip.rig.held(), trip.tally.feeds)
+      glove.advance(0.02, edit trip)
+      if trip.tally.feeds > feeds {
+        expect held is not none and held == due
+        asked.retain(board => some(board) != held)
+        due = none
+      }
+
+      // No board is more than ten meters from the glove, or then from the front.
+      frames_due += 1
+      expect due is none or frames_due < 125
+    }
+  }
+}
