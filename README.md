@@ -40,9 +40,10 @@ Tap any board, and the keyboard's glove fetches that very board and feeds it, at
 
 - **A tap** is a press that's let go within 0.3 seconds, and was never more than 10 pixels from where it began. Anything else is a drag. Both pick the board that was there at the press, and a cat or a door comes first.
 - **Taps wait their turn** while the glove is busy or another finger is dragging. Each waiting board shows its number in the queue. A tap adds nothing if, as it begins or ends, its board is waiting, is being fetched for an earlier tap, or is in hand. Nor does a tap on a board that the glove is carrying past another.
-- **A tapped board that's bearing weight** stays put. The glove holds on until it's free, and later taps wait.
+- **The glove takes the earliest tapped board that's free,** and never turns back from a free one that it has set out for.
+- **A tapped board that's bearing weight** stays put, stays marked and keeps its turn for when it's free. Later taps go ahead, and the glove holds on to it only while no tapped board is free.
 - **A drag** forgets the taps, and drops the glove's board where it is. A press picks its board up at once, unless the glove is busy. Then it does so as soon as it can't be a tap.
-- **←** forgets the waiting taps, but the glove still feeds a tapped board that it has set out for. A board that ← has snatched waits for →, and taps wait behind it. If that board is tapped before the glove gets to it, it's fed, once.
+- **←** forgets the taps and snatches the handiest board. If the glove has set out for a tapped board that's free, it feeds that one instead. A board that ← has snatched waits for →, and taps wait behind it. If that board is tapped before the glove gets to it, it's fed, once.
 - **Taps outlast** a pause or a crash, but never carry into another trip or street.
 
 ## On tour
@@ -102,11 +103,12 @@ They're all in site/src/rules, which knows nothing about the page. There, rulebo
 - Proved: the tuner mends the lowest broken keys and breaks none, for $3 each. That's as many as were asked for, unless fewer are broken or can be paid for.
 - Only tested: that the page hands back the same trip that the tour sent out.
 
-**A tap feeds only the board that was tapped, and once at most.**
+**A tap feeds only the board that was tapped, and once at most. A tapped board that bears weight stays put, and never holds up a tap on a free one.**
 
 - Proved: once the page has chosen a board for a tap, that board goes last in the queue of taps, unless it's already there or in hand. No board is ever there twice.
-- Proved: while it's working on taps, the glove moves only the board whose turn it is, and that board leaves the queue exactly when the glove feeds it. ← empties the queue, apart from a board that the glove has set out for.
-- Only tested: that the page chooses the board that was tapped, and tells a tap from a drag. So is that the glove gets there and how fast, and that a drag or a new trip forgets the taps.
+- Proved: unless it's on the keyboard's errand or a pointer has hold of a board, the glove goes for the free tapped board that it has set out for, or else the earliest that's free. While it's working on taps, it moves no other board, and so none that bears weight.
+- Proved: as the glove works, a board leaves the queue exactly when the glove feeds it, and the rest keep their order. ← empties the queue, apart from a free board that the glove has set out for.
+- Only tested: that the page chooses the board that was tapped, and tells a tap from a drag. So is that the glove gets there and how fast, that waiting boards are marked, and that a drag or a new trip forgets the taps.
 - Only tested, when taps are mixed with the keyboard or a drag: that waiting taps keep their turn, and that no board is fed twice.
 
 **Where the proofs stop.** They cover the tour, the glove and the five calls by which the page changes a trip: `grab`, `release`, `shoo`, `advance` and `take_events`. A sixth call would be held to the rules about keys and the board in hand, but would need its own claims about tipping and the final count.

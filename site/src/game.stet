@@ -199,12 +199,12 @@ pub fn dismiss_glove() {
 
 pub fn send_glove_for(id: BoardId) {
   if @glove is none { @glove = Glove() }
-  if edit @glove is some(glove) { glove.send_for(id, @trip) }
+  if edit @glove is some(glove) { glove.send_for(id, edit @trip) }
 }
 
 pub fn send_glove_back() {
   if @glove is none { @glove = Glove() }
-  if edit @glove is some(glove) { glove.fetch() }
+  if edit @glove is some(glove) { glove.fetch(edit @trip) }
 }
 
 pub fn send_glove_forward() {

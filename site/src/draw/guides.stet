@@ -52,7 +52,7 @@ pub fn draw_warnings(pen: Pen, camera: Camera, trip: Trip) {
 
 // Each board that's waiting for the glove is tagged with its turn.
 pub fn draw_turns(pen: Pen, trip: Trip, glove: Glove) {
-  for turn, id in glove.waiting {
+  for turn, id in glove.waiting(trip) {
     pen.placed(board_spot(trip, id) - Point(0.0, 0.8), () => {
       pen.shape(ink, [(-0.16, 0.26), (0.16, 0.26), (0.0, 0.48)])
       pen.disc(turn_color, 0.0, 0.0, 0.31)

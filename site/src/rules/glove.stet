@@ -15,21 +15,16 @@ pub type Glove {
   pub readonly offset: F64 = 0.0,
   pub readonly lane: F64 = 0.5,
   pub readonly errand: Errand = :rest,
-  // The tapped boards that it hasn't set out for yet, in the order tapped.
-  pub readonly waiting: List<BoardId> = [],
+  // The tapped boards that have yet to be fed, in the order tapped.
+  taps: List<BoardId> = [],
 }
   // However often a board is tapped, it's never owed two feeds.
-  claim every later in 0..@waiting.size {
-    every earlier in 0..later { @waiting[earlier] != @waiting[later] }
+  claim every later in 0..@taps.size {
+    every earlier in 0..later { @taps[earlier] != @taps[later] }
   }
-  claim if @errand is :bring(id) { not @waiting.has(id) }
+  claim if @errand is :bring(id) { @taps.has(id) }
 
 pub fn Glove.new() -> Glove { Glove {} }
-
-// The tapped boards that have yet to be fed, in turn.
-spec fn Glove.owed(self) -> [BoardId] {
-  if @errand is :bring(id) { [id] + @waiting } else { @waiting }
-}
 
 spec fn is_free(id: BoardId, trip: Trip) -> Bool {
   not is_loaded(trip.rig.boards[id], trip.rig.pose)
@@ -38,39 +33,63 @@ spec fn is_free(id: BoardId, trip: Trip) -> Bool {
 // The free board that the glove has set out for, or else the earliest tapped one that's free.
 spec fn Glove.is_due(self, id: BoardId, trip: Trip) -> Bool {
   if @errand is :bring(chosen) and is_free(chosen, trip) { return id == chosen }
-  @owed().first_where(tapped => is_free(tapped, trip)) == some(id)
+  @taps.first_where(tapped => is_free(tapped, trip)) == some(id)
 }
 
-spec fn Glove.waits_for_board_in_hand(self, trip: Trip) -> Bool {
-  trip.grip is some(id) and @waiting.has(id)
+// The tapped boards that are marked, in turn. One that's bearing weight is, even in the glove's
+// grip.
+pub fn Glove.waiting(self, trip: Trip) -> List<BoardId> {
+  @taps.filter(id => @errand != :bring(id) or trip.rig.bears_weight(id))
 }
 
-pub fn Glove.is_busy(self) -> Bool { @errand != :rest or not @waiting.is_empty() }
+pub fn Glove.is_busy(self) -> Bool { @errand != :rest or not @taps.is_empty() }
 
 pub fn Glove.is_spoken_for(self, id: BoardId, trip: Trip) -> Bool {
-  @waiting.has(id) or @errand == :bring(id) or trip.grip == some(id)
+  @taps.has(id) or trip.grip == some(id)
 }
 
-pub fn Glove.send_for(edit self, id: BoardId, trip: Trip) {
-  spec adds_nothing = (old self).owed().has(id) or trip.grip == some(id)
-  claim if adds_nothing { identical(self, old self) } else { @owed() == (old self).owed() + [id] }
+pub fn Glove.send_for(edit self, id: BoardId, edit trip: Trip) {
+  spec adds_nothing = (old @taps).has(id) or old trip.grip == some(id)
+  claim if adds_nothing { identical(self, old self) } else { @taps == old @taps + [id] }
+  claim identical(trip.rig, old trip.rig)
 
   if @is_spoken_for(id, trip) { return }
-  @waiting.push(id)
-  @take_next_tap(trip)
+  @taps.push(id)
+  @choose_tap(edit trip)
 }
 
-// If the glove is at rest and something has hold of a board, that's a drag, which it waits out.
-fn Glove.take_next_tap(edit self, trip: Trip) {
-  if @errand == :rest and trip.grip is none and not @waiting.is_empty() {
-    @errand = :bring(@waiting.remove(0))
+// The glove holds on to a board that's bearing weight only for want of a free one. If it's at rest
+// and something has hold of a board, that's a drag, which it waits out.
+fn Glove.choose_tap(edit self, edit trip: Trip) {
+  claim identical(trip.rig, old trip.rig) and trip.tally.feeds == old trip.tally.feeds
+  claim if @errand is :bring(id) and is_free(id, trip) { (old self).is_due(id, old trip) }
+
+  if not (@is_stuck(trip) or (@errand == :rest and trip.grip is none)) { return }
+  next = @taps.first_where(id => not trip.rig.bears_weight(id)) else @taps.first() else return
+  if @errand != :bring(next) { @give_up(edit trip) }
+  @errand = :bring(next)
+}
+
+fn Glove.is_stuck(self, trip: Trip) -> Bool { @errand is :bring(id) and trip.rig.bears_weight(id) }
+
+fn Glove.give_up(edit self, edit trip: Trip) {
+  if @errand is :bring(id) and trip.grip == some(id) { trip.release(:where_it_was) }
+  @errand = :rest
+}
+
+pub fn Glove.fetch(edit self, edit trip: Trip) {
+  // Every tap is forgotten, but for a free board that the glove has set out for.
+  claim match old @errand {
+    :bring(id) if is_free(id, old trip) => @errand == :bring(id)
+      and every tap in @taps { tap == id }
+    :deliver => @errand == :deliver and @taps.is_empty()
+    else => @errand == :fetch and @taps.is_empty()
   }
-}
 
-pub fn Glove.fetch(edit self) {
-  claim @waiting.is_empty() and (old @errand == :rest or @errand == old @errand)
+  claim identical(trip.rig, old trip.rig)
 
-  @waiting.clear()
+  if @is_stuck(trip) { @give_up(edit trip) }
+  @taps = if @errand is :bring(id) { [id] } else { [] }
   if @errand == :rest { @errand = :fetch }
 }
 
@@ -80,7 +99,6 @@ pub fn Glove.deliver(edit self) {
 }
 
 pub fn Glove.advance(edit self, seconds: F64, edit trip: Trip) {
-  spec was_owed = (old self).owed()
   spec is_for_taps = old @errand is :rest | :bring(_)
   spec fed_before = old trip.tally.feeds
 
@@ -95,45 +113,43 @@ pub fn Glove.advance(edit self, seconds: F64, edit trip: Trip) {
   // Unless the keyboard sent it, the glove moves no board but the one whose turn it is.
   claim if is_for_taps {
     every id: BoardId {
-      was_owed.first() == some(id) or identical(trip.rig.boards[id], old trip.rig.boards[id])
+      (old self).is_due(id, old trip) or identical(trip.rig.boards[id], old trip.rig.boards[id])
     }
   }
 
-  // Feeding that board uses up its tap, and nothing else does.
-  claim if is_for_taps and trip.tally.feeds == fed_before { @owed() == was_owed }
-  claim if is_for_taps and trip.tally.feeds != fed_before {
+  // Feeding a board uses up its tap, and nothing else does, even when the keyboard sent the glove.
+  claim if trip.tally.feeds == fed_before { @taps == old @taps }
+  claim if trip.tally.feeds != fed_before {
     trip.tally.feeds == fed_before + 1
-      and was_owed.size > 0
-      and trip.rig.boards[was_owed[0]].place == :in_line
-      and @owed() == was_owed[1..]
+      and old trip.grip is some(id)
+      and (not is_for_taps or (old self).is_due(id, old trip))
+      and trip.rig.boards[id].place == :in_line
+      and @taps == (old @taps).filter(tap => tap != id)
   }
 
-  // Even when the keyboard sent it, the glove isn't left to go back for a board that it just fed.
-  claim if not (old self).waits_for_board_in_hand(old trip) {
-    not @waits_for_board_in_hand(trip)
-      and if trip.tally.feeds != fed_before and old trip.grip is some(id) { not @owed().has(id) }
-  }
-
-  @take_next_tap(trip)
+  @choose_tap(edit trip)
   id = match @errand {
     :rest => return
     :bring(tapped) => tapped
     :fetch | :deliver => trip.grip else handiest_board(trip)
   }
 
+  prove if is_for_taps and is_free(id, trip) { (old self).is_due(id, old trip) }
   board = trip.rig.boards[id]
   if board.place != :held {
     if @move_to(board.offset, board.lane, seconds) { @take_hold(id, edit trip) }
   } else if @errand != :fetch and @move_to(feed_offset(trip.rig.boards), 0.0, seconds) {
+    prove trip.rig.held() == some(id)
     trip.release(:at_the_nose)
     @errand = :rest
+    @taps.retain(tap => tap != id)
   }
 }
 
 // The keyboard may choose a board that's waiting. One feed then has to do for both.
 fn Glove.take_hold(edit self, id: BoardId, edit trip: Trip) {
   trip.grab(id)
-  if @waiting.find(id) is some(turn) { @errand = :bring(@waiting.remove(turn)) }
+  if @taps.has(id) { @errand = :bring(id) }
 }
 
 // Makes the moves that a good player would, for the trip that plays behind the title card.

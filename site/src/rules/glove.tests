@@ -16,7 +16,7 @@ test "the glove holds on to a board until it's told to deliver it" {
   glove.deliver()
   glove.work(100, edit trip)
   expect trip.grip is none and trip.tally.feeds == 0
-  glove.fetch()
+  glove.fetch(edit trip)
   glove.work(100, edit trip)
   expect trip.rig.held() == some(2)
   glove.deliver()
@@ -27,7 +27,7 @@ test "the glove holds on to a board until it's told to deliver it" {
 test "the glove is quick enough to deliver a perfect piano" (route: Route, seed: u16) {
   var trip = Trip(route, seed), glove = Glove()
   while not trip.is_over() {
-    glove.fetch()
+    glove.fetch(edit trip)
     glove.deliver()
     for nuisance in trip.nuisances() { trip.shoo(nuisance) }
     glove.work(5, edit trip)
@@ -51,7 +51,7 @@ fn Glove.boards_fed(edit self, frames: Int, edit trip: Trip) -> List<BoardId> {
 
 test "the glove passes two handier boards for a tapped one, at eight meters a second" {
   var trip = Trip(:adagio, 1), glove = Glove()
-  glove.send_for(pink, trip)
+  glove.send_for(pink, edit trip)
 
   // It's 4.05 meters there, or 26 frames, and then 5.55 to the nose, or 35.
   expect glove.boards_fed(60, edit trip).is_empty()
@@ -63,30 +63,34 @@ test "the glove passes two handier boards for a tapped one, at eight meters a se
 test "tapped boards are fed in turn, and tapping one again adds nothing" {
   var trip = Trip(:adagio, 1), glove = Glove()
   for id in [yellow, yellow, pink, turquoise, pink, yellow] {
-    glove.send_for(id, trip)
+    glove.send_for(id, edit trip)
     glove.work(5, edit trip)
   }
 
-  expect trip.rig.held() == some(yellow) and glove.waiting == [pink, turquoise]
+  expect trip.rig.held() == some(yellow) and glove.waiting(trip) == [pink, turquoise]
   expect glove.boards_fed(1000, edit trip) == [yellow, pink, turquoise]
   expect not glove.is_busy()
 }
 
-test "a tapped board that's bearing weight stays put, and the taps outlast the crash" {
+test "a tapped board that's bearing weight stays put, and keeps its turn through a crash" {
   var trip = Trip(:adagio, 1), glove = Glove()
-  glove.send_for(pink, trip)
+  glove.send_for(pink, edit trip)
   glove.work(100, edit trip)
-  for id in [pink, turquoise, yellow] { glove.send_for(id, trip) }
+  glove.send_for(pink, edit trip)
   while trip.tally.crashes == 0 { glove.work(1, edit trip) }
   expect trip.rig.bears_weight(pink) and trip.tally.feeds == 1
-  expect glove.boards_fed(1000, edit trip) == [pink, turquoise, yellow]
+  for id in [turquoise, yellow] { glove.send_for(id, edit trip) }
+  expect glove.waiting(trip) == [pink, yellow]
+
+  // The movers free pink while the glove is out for turquoise.
+  expect glove.boards_fed(1000, edit trip) == [turquoise, pink, yellow]
 }
 
 // Feeds turquoise, taps it again under the nose, and gives the glove a second to get there.
 fn after_stray_tap() -> (Trip, Glove) {
   var trip = Trip(:adagio, 5), glove = Glove()
   for frames in [75, 50] {
-    glove.send_for(turquoise, trip)
+    glove.send_for(turquoise, edit trip)
     glove.work(frames, edit trip)
   }
 
@@ -96,7 +100,7 @@ fn after_stray_tap() -> (Trip, Glove) {
 
 test "a later tap goes ahead of a board that's bearing weight, which is fed once it's free" {
   var (trip, glove) = after_stray_tap()
-  glove.send_for(yellow, trip)
+  glove.send_for(yellow, edit trip)
   expect glove.boards_fed(100, edit trip) == [yellow]
   while trip.rig.bears_weight(turquoise) { expect glove.boards_fed(1, edit trip).is_empty() }
   expect glove.boards_fed(1000, edit trip) == [turquoise] and not glove.is_busy()
@@ -104,7 +108,7 @@ test "a later tap goes ahead of a board that's bearing weight, which is fed once
 
 test "the keyboard forgets the tap on a board that's bearing weight, and snatches the handiest" {
   var (trip, glove) = after_stray_tap()
-  glove.fetch()
+  glove.fetch(edit trip)
   glove.deliver()
   expect glove.boards_fed(100, edit trip) == [yellow] and not glove.is_busy()
   expect glove.boards_fed(1000, edit trip).is_empty()
@@ -112,17 +116,17 @@ test "the keyboard forgets the tap on a board that's bearing weight, and snatche
 
 test "the keyboard forgets the waiting taps, but not the board that the glove has set out for" {
   var trip = Trip(:adagio, 1), glove = Glove()
-  for id in [yellow, pink] { glove.send_for(id, trip) }
+  for id in [yellow, pink] { glove.send_for(id, edit trip) }
   glove.work(each(0, 10, 30), edit trip)
-  glove.fetch()
+  glove.fetch(edit trip)
   expect glove.boards_fed(1000, edit trip) == [yellow] and not glove.is_busy()
 }
 
 test "taps wait behind a board that the keyboard has snatched" {
   var trip = Trip(:adagio, 1), glove = Glove()
-  glove.fetch()
+  glove.fetch(edit trip)
   glove.work(50, edit trip)
-  for id in [turquoise, pink] { glove.send_for(id, trip) }
+  for id in [turquoise, pink] { glove.send_for(id, edit trip) }
   expect glove.boards_fed(100, edit trip).is_empty()
   glove.deliver()
   expect glove.boards_fed(1000, edit trip) == [turquoise, pink]
@@ -130,36 +134,36 @@ test "taps wait behind a board that the keyboard has snatched" {
 
 test "a board that's tapped as the keyboard reaches for it is fed once" {
   var trip = Trip(:adagio, 1), glove = Glove()
-  glove.fetch()
+  glove.fetch(edit trip)
   if each(false, true) { glove.deliver() }
-  for id in [pink, turquoise] { glove.send_for(id, trip) }
+  for id in [pink, turquoise] { glove.send_for(id, edit trip) }
   expect glove.boards_fed(1000, edit trip) == [turquoise, pink]
 }
 
 test "a tap waits while another hand has a board" {
   var trip = Trip(:adagio, 1), glove = Glove()
   trip.grab(yellow)
-  for id in [yellow, pink] { glove.send_for(id, trip) }
-  expect glove.boards_fed(100, edit trip).is_empty() and glove.waiting == [pink]
+  for id in [yellow, pink] { glove.send_for(id, edit trip) }
+  expect glove.boards_fed(100, edit trip).is_empty() and glove.waiting(trip) == [pink]
   trip.release(:at_the_nose)
   expect glove.boards_fed(1000, edit trip) == [pink]
 }
 
-test "whichever boards are tapped and when, each is fed once, in the order tapped" (
+test "whichever boards are tapped and when, each is fed once" (
   route: Route,
   seed: u16,
   taps: List<(BoardId, u8)>,
 ) {
   var trip = Trip(route, seed), glove = Glove()
-  var asked = List<BoardId>(), fed = List<BoardId>()
+  var owed = Set<BoardId>()
   for (id, frames) in taps {
-    if not asked[fed.size..].has(id) { asked.push(id) }
-    glove.send_for(id, trip)
-    fed += glove.boards_fed(frames, edit trip)
+    owed.add(id)
+    glove.send_for(id, edit trip)
+    for fed in glove.boards_fed(frames, edit trip) { expect owed.swap_remove(fed) }
   }
 
-  fed += glove.boards_fed(1500, edit trip)
-  expect fed == asked[..fed.size] and (fed.size == asked.size or trip.is_over())
+  for fed in glove.boards_fed(1500, edit trip) { expect owed.swap_remove(fed) }
+  expect owed.is_empty() or trip.is_over()
 }
 
 test "whichever boards are tapped and when, the earliest that's free is fed next, without delay" (
@@ -171,7 +175,7 @@ test "whichever boards are tapped and when, the earliest that's free is fed next
   var asked = List<BoardId>(), due: BoardId? = none, frames_due = 0
   for turn, (id, frames) in taps {
     if not asked.has(id) { asked.push(id) }
-    glove.send_for(id, trip)
+    glove.send_for(id, edit trip)
     for frame in 0..=if turn == taps.size - 1 { 1500 } else { Int(frames) } {
       if frame > 0 { trip.advance(0.02, false) }
       if trip.is_over() { return }

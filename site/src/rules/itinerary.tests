@@ -28,7 +28,7 @@ fn keys_lost(tour: TourNumber, habit: Habit, wants_push: Bool) -> Int {
   while not trip.is_over() {
     loose = from_the_back(trip.rig.boards, :loose)
     if habit == :keyboard {
-      glove.fetch()
+      glove.fetch(edit trip)
       glove.deliver()
     } else if (if habit == :rearmost { loose.first() } else { loose.last() }) is some(id) {
       trip.grab(id)
