@@ -41,3 +41,51 @@ test "the gauges and the buttons fit a phone, either way up" {
     }
   }
 }
+
+fn tap_with(tab: BrowserTab, finger: Int, button: Str) {
+  tab.finger_down(button, 20.0, 20.0, finger: finger)
+  tab.finger_up(finger: finger)
+}
+
+fn is_muted(tab: BrowserTab) -> Bool { tab.attribute("Sound", "aria-pressed") == "false" }
+
+test "a second finger pauses the game while the first is pushing, braking or dragging" {
+  set_time_limit(3m)
+  (held, tab) = (each("Push", "Brake", "a board"), start_tour())
+  if held != "a board" { tab.finger_down(held, 40.0, 20.0) }
+  tab.finger_down(css("canvas"), 74.0, 430.0, finger: 2)
+  tab.finger_up(finger: 2)
+  wait(2s)
+  if held == "a board" {
+    tab.finger_down(css("canvas"), 99.0, 421.0)
+    tab.finger_move(css("canvas"), 100.0, 250.0)
+  }
+
+  tap_with(tab, 2, "Pause")
+  expect tab.is_visible("Intermission")
+  at_the_pause = seconds_left(tab)
+  wait(5s)
+  tab.finger_up()
+  expect tab.is_visible("Intermission") and seconds_left(tab) == at_the_pause < 70.0
+  expect tab.texts(css(".key-count b")) == ["88"]
+}
+
+test "a second finger works Sound while the first pushes, and nothing works it twice" {
+  tab = start_game()
+  feed_by_keyboard(tab)
+  tab.finger_down("Push", 40.0, 20.0)
+  wait(1.2s)
+  for is_off in [true, false] {
+    tap_with(tab, 2, "Sound")
+    wait(200ms)
+    expect is_muted(tab) == is_off and tab.attribute("Push", "aria-pressed") == "true"
+  }
+
+  tab.finger_up()
+  tab.tap("Sound")
+  expect is_muted(tab)
+  tab.click("Sound")
+  expect not is_muted(tab)
+  tab.press("enter")
+  expect is_muted(tab)
+}
