@@ -89,3 +89,58 @@ test "a second finger works Sound while the first pushes, and nothing works it t
   tab.press("enter")
   expect is_muted(tab)
 }
+
+// Everywhere that another finger can be: on each effort, on a board, and on the sky.
+const perches = [
+  ("Push", 40.0, 20.0),
+  ("Brake", 40.0, 20.0),
+  ("", 74.0, 430.0),
+  ("", 180.0, 200.0),
+]
+
+fn perch(tab: BrowserTab, fingers: [Int]) {
+  for finger in fingers {
+    (button, x, y) = perches[finger - 1]
+    tab.finger_down(if button == "" { css("canvas") } else { button }, x, y, finger: finger)
+  }
+}
+
+test "Sound and Pause answer a tap just once, wherever other fingers are and whenever they land" {
+  set_time_limit(5m)
+  (do_others_land_first, tab) = (each(true, false), start_tour())
+  tab.set_frame_rate(2)
+  expect tab.count(css("header.hud button")) == 2
+  for mix in 0..16 {
+    others = [1, 2, 3, 4].filter(finger => (mix >> (finger - 1)) & 1 == 1)
+    for button in ["Sound", "Pause"] {
+      if do_others_land_first { perch(tab, others) }
+      tab.finger_down(button, 20.0, 20.0, finger: 5)
+      if not do_others_land_first { perch(tab, others) }
+
+      // A real finger never lifts from quite where it landed.
+      tab.finger_move(button, 24.0, 23.0, finger: 5)
+      for finger in [5] + others {
+        tab.finger_up(finger: finger)
+        expect is_muted(tab) == (mix % 2 == 0)
+        expect tab.is_visible("Intermission") == (button == "Pause")
+      }
+    }
+
+    expect tab.is_focused("Resume")
+    tab.tap("Resume")
+
+    // Without this, Stet would take the next tap on Resume for the end of a double press.
+    wait(1s)
+  }
+}
+
+test "a finger that slides off Sound or Pause presses nothing" {
+  tab = start_tour()
+  for button in ["Sound", "Pause"] {
+    tab.finger_down(button, 20.0, 20.0)
+    tab.finger_move(button, -60.0, 20.0)
+    tab.finger_up()
+  }
+
+  expect not is_muted(tab) and not tab.is_visible("Intermission")
+}
