@@ -19,6 +19,8 @@ It's a game on a 2D canvas, written in Stet. Stet's pages are experimental, and 
 | Pause | Press the pause button | Esc |
 | Try the keys after a trip | Tap them | Tab to them, and then ← and → |
 
+Until a trip is over, a tap on Pause always pauses it. Pause and Sound each answer a tap once, whatever other fingers are doing, unless the finger has slid off. A card's buttons are the browser's own, and answer a tap only when no other finger is down.
+
 The plumb line on the piano is its balance point, and the bar beneath spans its supports. Keep the one over the other. Once the piano tips, you have about 0.7 seconds to get a board under it. That can stretch to a second on dry boards and a clear road, and is less if you're pushing. You have none if a drain takes its only board.
 
 - **A board that's fed** goes under the nose, or into the first gap in the queue if that place is taken.

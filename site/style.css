@@ -36,7 +36,7 @@ kbd { color: var(--ink); }
 header.hud { top: 0; align-items: start; }
 footer.hud { bottom: 0; align-items: center; }
 .tools { display: flex; gap: 0.5rem; margin-left: auto; }
-.tools button { width: 2.75rem; height: 2.75rem; }
+.tools button { width: 2.75rem; height: 2.75rem; touch-action: none; }
 
 .gauge { flex: 0 1 17rem; padding: 0.3rem 0.7rem 0.55rem; font-variant-numeric: tabular-nums; }
 .gauge p { display: flex; gap: 0.4rem; justify-content: space-between; align-items: baseline; margin: 0 0 0.15rem; font-size: 0.85rem; white-space: nowrap; }

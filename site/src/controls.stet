@@ -7,7 +7,7 @@ import ./rules/point { Point }
 
 // A tap is let go within this many milliseconds, and never strays by more than this many pixels.
 const longest_tap = 300.0
-const tap_slack = 10.0
+pub const tap_slack = 10.0
 
 // A press on a board, for as long as it may yet be a tap. `is_repeat` is settled as it begins, or a
 // board that was fed before the finger lifted would be sent for again.

@@ -1,7 +1,7 @@
 // The figures and buttons that are on screen during a trip.
 import icons { Icon }
 import ./coach
-import ./controls { Effort }
+import ./controls { Effort, tap_slack }
 import ./game
 import ./keyboard { Keyboard }
 import ./rules/curtain { Curtain }
@@ -39,17 +39,14 @@ pub view Hud() {
       <TourGauge tour={tour} curtain={curtain}/>
     }
     <div class="tools">
-      <button
-        class="icon"
+      <ToolButton
         aria-label="Sound"
         aria-pressed={not saved.is_muted}
-        on.click={saved.toggle_sound()}
+        on.use={saved.toggle_sound()}
       >
         <Icon name={if saved.is_muted { icons.volume_x } else { icons.volume_2 }}/>
-      </button>
-      <button class="icon" aria-label="Pause" on.click={game.pause()}>
-        <Icon name={icons.pause}/>
-      </button>
+      </ToolButton>
+      <ToolButton aria-label="Pause" on.use={game.pause()}><Icon name={icons.pause}/></ToolButton>
     </div>
   </header>
   <footer class="hud">
@@ -77,6 +74,39 @@ view TourGauge(tour: Tour, curtain: Curtain) {
     </p>
     <p><span>"Hall {tour.hall()}"</span><span>"Purse ${tour.purse}"</span></p>
   </div>
+}
+
+// A browser makes no click of a tap while another finger is down, so this goes by the lift itself.
+view ToolButton(on.use, children: view(), ...button) {
+  var has_answered_lift = false
+
+  // The mouse events that follow a lone tap would take the focus from the menu that it opened.
+  fn press(event: PointerEvent) {
+    if event.touch { event.prevent_default() }
+  }
+
+  fn lift(event: PointerEvent) {
+    @has_answered_lift = event.touch
+      and -tap_slack <= event.x <= event.width + tap_slack
+      and -tap_slack <= event.y <= event.height + tap_slack
+    if @has_answered_lift { on.use() }
+  }
+
+  // A lone tap is still followed by a click. A key's click is told apart by having no count.
+  fn click(event: PointerEvent) {
+    if not @has_answered_lift or event.click_count == 0 { on.use() }
+    @has_answered_lift = false
+  }
+
+  <button
+    class="icon"
+    on.pointerdown={press(event)}
+    on.pointerup={lift(event)}
+    on.click={click(event)}
+    ...
+  >
+    children()
+  </button>
 }
 
 view EffortButton(effort: Effort, is_on: Bool, children: view()) {
