@@ -165,6 +165,25 @@ test "a tap on a carried board doesn't send for the board that it's passing" {
   expect in_line(tab) == [:orange, :purple, :pink] and advice(tab) == rolling
 }
 
+test "a tap on the tip of a carried board adds nothing, but one on a board that's clear of it does" {
+  set_time_limit(3m)
+  ((time, x), taps_yellow) = (each((1s, 385.0), (880ms, 335.0)), each(false, true))
+  tab = start_game()
+  tab.set_frame_rate(50)
+  wait(100ms)
+  tap_each(tab, [:pink])
+  wait(time)
+  expect color(tab, x, 302.0) == Deck.pink.paint
+  if taps_yellow { tap_each(tab, [:yellow]) } else { tap(tab, x, 302.0) }
+  wait(40ms)
+  expect marked(tab) == if taps_yellow { [:yellow] } else { [] }
+  tab.set_frame_rate(10)
+  wait(2s)
+  expect in_line(tab).filter(deck => deck != :orange)
+    == if taps_yellow { [:purple, :pink, :yellow] } else { [:purple, :pink] }
+  expect advice(tab) == rolling and not is_line_marked(tab)
+}
+
 test "a drag drops the glove's board, and forgets the waiting taps" {
   tab = start_game()
   tab.key_down("space")
