@@ -1,4 +1,6 @@
+import ./motion { Motion }
 import ./rules/boards { from_the_back }
+import ./rules/street { Route }
 
 // Pushes down a Presto street on an upright phone. A warning that has hung in the window for a
 // whole second is tapped, this many meters too high. Gives the trip, and its top speed at a
@@ -44,4 +46,45 @@ test "at top speed, a door's warning can be tapped for a second, and missing it 
   }
 
   expect top_speed > 8.5
+}
+
+// The tips and the middle of a deck, and the bottoms of the wheels, as seen from a board's spot.
+const board_parts = [(-0.46, -0.29), (0.0, -0.31), (0.46, -0.29), (-0.23, 0.02), (0.23, 0.02)]
+
+// Checks taps all over the carried board, and on each other board that's a meter and a half away.
+fn expect_taps_to_land(trip: Trip, glove: Glove, motion: Motion) {
+  carried = trip.rig.held() else return
+  at = beside_piano(trip, 0.0) + motion.boards[carried]
+  for (x, y) in board_parts {
+    point = at + Point(1.2 * x, 1.2 * y).turned(-0.12)
+    expect board_near(trip, point, carrier: glove) == some(carried)
+  }
+
+  for id in 0..board_count {
+    if id == carried or board_spot(trip, id).distance_to(at) < 1.5 { continue }
+    for x in [-0.3, 0.0, 0.3] {
+      point = board_spot(trip, id) + Point(x, -0.24)
+      expect board_near(trip, point, carrier: glove) != some(carried)
+      expect board_near(trip, point) is some(found) and found != carried
+    }
+  }
+}
+
+test "in every frame, a tap is for the carried board if it's on it, and not if it's on one far off" (
+  route: Route,
+  seed: u16,
+  taps: List<(BoardId, u8)>,
+) {
+  frame = each(0.01, 0.02, 0.1)
+  var trip = Trip(route, seed), glove = Glove()
+  var motion = Motion(trip)
+  for (id, frames) in taps {
+    glove.send_for(id, edit trip)
+    for _ in 0..frames {
+      trip.advance(frame, false)
+      glove.advance(frame, edit trip)
+      motion.advance(frame, trip, glove_spot(trip, glove))
+      expect_taps_to_land(trip, glove, motion)
+    }
+  }
 }
