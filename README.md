@@ -41,7 +41,8 @@ A trip ends at the hall, or when the last key breaks. On a single trip, a piano 
 Tap any board, and the keyboard's glove fetches that very board and feeds it, at its usual speed.
 
 - **A tap** is a press that's let go within 0.3 seconds, and was never more than 10 pixels from where it began. Anything else is a drag. Both pick the board that was there at the press, and a cat or a door comes first.
-- **Taps wait their turn** while the glove is busy or another finger is dragging. Each waiting board shows its number in the queue. A tap adds nothing if, as it begins or ends, its board is waiting, is being fetched for an earlier tap, or is in hand. Nor does a tap on a board that the glove is carrying past another.
+- **Taps wait their turn** while the glove is busy or another finger is dragging. Each waiting board shows its number in the queue. A tap adds nothing if, as it begins or ends, its board is waiting, is being fetched for an earlier tap, or is in hand.
+- **A tap anywhere on a carried board,** as it's drawn, adds nothing, whichever board it's passing. A tap on a board that's well clear of it still counts.
 - **The glove takes the earliest tapped board that's free,** and never turns back from a free one that it has set out for.
 - **A tapped board that's bearing weight** stays put, stays marked and keeps its turn for when it's free. Later taps go ahead, and the glove holds on to it only while no tapped board is free.
 - **A drag** forgets the taps, and drops the glove's board where it is. A press picks its board up at once, unless the glove is busy. Then it does so as soon as it can't be a tap.

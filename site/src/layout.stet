@@ -10,6 +10,15 @@ const grab_radius = 1.1
 const feed_radius = 1.7
 const shoo_radius = 1.3
 
+// A board is drawn this many meters to each side of its spot, and this many above.
+const board_reach = 0.47
+const board_top = 0.36
+
+// One that's in hand is drawn tilted and larger. The margin is as far as the picture ever shakes.
+pub const carried_angle = -0.12
+pub const carried_size = 1.2
+const carried_margin = 0.2
+
 // Finds a spot on the road by its offset from the piano.
 pub fn beside_piano(trip: Trip, offset: F64, lane: F64 = 0.0) -> Point {
   spot(trip.street, trip.rig.distance + offset, lane)
@@ -31,23 +40,31 @@ pub fn glove_spot(trip: Trip, glove: Glove) -> Point {
 
 pub fn feed_spot(trip: Trip) -> Point { beside_piano(trip, feed_offset(trip.rig.boards)) }
 
-// A loose board wins a close call, since that's nearly always the one that was meant. A board
-// that's in hand counts as being where it was picked up, unless its `carrier` is given.
-pub fn board_near(trip: Trip, point: Point, carrier: Glove? = none) -> BoardId? {
-  var candidates = List<(BoardId, F64)>()
-  for id in 0..board_count {
-    at = if carrier is some(glove) and trip.rig.held() == some(id) {
-      beside_piano(trip, glove.offset, lane: glove.lane)
-    } else {
-      board_spot(trip, id)
-    }
+// A loose board wins a close call, since that's nearly always the one that was meant. A board in
+// hand counts as being where it was picked up, until another rolls there. Given `carried_at`, where
+// it's drawn, it counts as being there instead, and covers whatever it's passing.
+pub fn board_near(trip: Trip, point: Point, carried_at: Point? = none) -> BoardId? {
+  held = trip.rig.held()
+  if held is not none and carried_at is some(at) and is_on_carried_board(point - at) { return held }
 
+  var candidates = List<(BoardId, F64)>(), is_on_a_board = false
+  for id in 0..board_count {
+    at = if held == some(id) and carried_at is some(drawn) { drawn } else { board_spot(trip, id) }
     miss = (at - Point(0.0, 0.2)).distance_to(point)
     handicap = if trip.rig.boards[id].place == :loose { 0.0 } else { 0.35 }
     if miss < grab_radius { candidates.push((id, miss + handicap)) }
+    if miss < board_reach and held != some(id) { is_on_a_board = true }
   }
 
+  if is_on_a_board { candidates.retain(((id, _)) => held != some(id)) }
   (try candidates.min_by(candidate => candidate.1)).0
+}
+
+// `point` is measured from the board's spot.
+fn is_on_carried_board(point: Point) -> Bool {
+  level = point.turned(-carried_angle)
+  level.x.abs() < carried_size * board_reach + carried_margin
+    and -carried_size * board_top - carried_margin < level.y < carried_margin
 }
 
 pub fn drop_at(trip: Trip, point: Point) -> Drop {

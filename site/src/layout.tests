@@ -52,19 +52,19 @@ test "at top speed, a door's warning can be tapped for a second, and missing it 
 const board_parts = [(-0.46, -0.29), (0.0, -0.31), (0.46, -0.29), (-0.23, 0.02), (0.23, 0.02)]
 
 // Checks taps all over the carried board, and on each other board that's a meter and a half away.
-fn expect_taps_to_land(trip: Trip, glove: Glove, motion: Motion) {
+fn expect_taps_to_land(trip: Trip, motion: Motion) {
   carried = trip.rig.held() else return
-  at = beside_piano(trip, 0.0) + motion.boards[carried]
+  at = motion.drawn_spot(trip, carried)
   for (x, y) in board_parts {
     point = at + Point(1.2 * x, 1.2 * y).turned(-0.12)
-    expect board_near(trip, point, carrier: glove) == some(carried)
+    expect board_near(trip, point, carried_at: at) == some(carried)
   }
 
   for id in 0..board_count {
     if id == carried or board_spot(trip, id).distance_to(at) < 1.5 { continue }
     for x in [-0.3, 0.0, 0.3] {
       point = board_spot(trip, id) + Point(x, -0.24)
-      expect board_near(trip, point, carrier: glove) != some(carried)
+      expect board_near(trip, point, carried_at: at) != some(carried)
       expect board_near(trip, point) is some(found) and found != carried
     }
   }
@@ -84,7 +84,7 @@ test "in every frame, a tap is for the carried board if it's on it, and not if i
       trip.advance(frame, false)
       glove.advance(frame, edit trip)
       motion.advance(frame, trip, glove_spot(trip, glove))
-      expect_taps_to_land(trip, glove, motion)
+      expect_taps_to_land(trip, motion)
     }
   }
 }

@@ -1,7 +1,7 @@
 // In the rules, a board changes place at once, and so does a piano that's picked up. This lets the
 // picture glide after them.
 import ./layout { beside_piano, board_spot }
-import ./rules/boards { board_count }
+import ./rules/boards { BoardId, board_count }
 import ./rules/point { Point, approach }
 import ./rules/trip { Trip }
 
@@ -29,6 +29,10 @@ pub fn Motion.new(trip: Trip) -> Motion {
   // A second is long enough for everything to glide into place.
   motion.advance(1.0, trip, none)
   motion
+}
+
+pub fn Motion.drawn_spot(self, trip: Trip, id: BoardId) -> Point {
+  beside_piano(trip, 0.0) + @boards[id]
 }
 
 pub fn Motion.advance(edit self, seconds: F64, trip: Trip, hand: Point?) {

@@ -287,6 +287,18 @@ test "a second finger's tap waits for the end of a drag" {
   expect in_line(tab) == [:orange, :purple, :pink, :yellow]
 }
 
+test "a tap on a board that another finger is carrying adds nothing" {
+  tab = start_game()
+  tab.finger_down(css("canvas"), 177.0, 348.0)
+  tab.finger_move(css("canvas"), 365.0, 305.0)
+  wait(300ms)
+  expect color(tab, 385.0, 302.0) == Deck.pink.paint
+  tab.finger_down(css("canvas"), 385.0, 302.0, finger: 2)
+  tab.finger_up(finger: 2)
+  wait(100ms)
+  expect marked(tab).is_empty()
+}
+
 test "on a phone, one finger holds Push while another taps a board in the gutter" {
   tab = start_tour()
   drag(tab, (42.0, 428.0), (42.0, 460.0))

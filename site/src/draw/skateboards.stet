@@ -1,5 +1,5 @@
 // The five boards, each in its own color.
-import ../layout { beside_piano, slope_beside_piano }
+import ../layout { carried_angle, carried_size, slope_beside_piano }
 import ../motion { Motion }
 import ../rules/boards { Place, board_height, board_length, from_the_back }
 import ../rules/trip { Trip }
@@ -12,10 +12,10 @@ const wheel_radius = 0.09
 pub fn draw(pen: Pen, trip: Trip, motion: Motion, place: Place) {
   for id in from_the_back(trip.rig.boards, place) {
     board = trip.rig.boards[id]
-    at = beside_piano(trip, 0.0) + motion.boards[id]
+    at = motion.drawn_spot(trip, id)
     wobble = if trip.grip == some(id) { 0.05 * (30.0 * motion.clock).sin() } else { 0.0 }
-    angle = if place == :held { -0.12 } else { slope_beside_piano(trip, board.offset) + wobble }
-    pen.placed(at, angle: angle, size: if place == :held { 1.2 } else { 1.0 }, () => {
+    angle = if place == :held { carried_angle } else { slope_beside_piano(trip, board.offset) + wobble }
+    pen.placed(at, angle: angle, size: if place == :held { carried_size } else { 1.0 }, () => {
       if place == :loose { pen.oval("#00000030", 0.0, 0.0, 0.46, 0.06) }
       draw_wheels(pen, 4.0 * (trip.rig.distance + board.offset))
       draw_deck(pen, deck_colors[id])
