@@ -272,6 +272,37 @@ test "two fingers' taps can overlap" {
   expect in_line(tab) == [:orange, :purple, :pink, :turquoise]
 }
 
+test "a finger can drag the board that it was pressing when another lifted from a tap" {
+  set_time_limit(2m)
+  (head_start, tab) = (each(0.0, 50.0), start_game())
+  tab.finger_down(css("canvas"), 177.0, 348.0)
+  wait(100ms)
+  tab.finger_down(css("canvas"), 267.0, 336.0, finger: 2)
+  tab.finger_move(css("canvas"), 267.0, 336.0 - head_start, finger: 2)
+  wait(100ms)
+  tab.finger_up()
+  tab.finger_move(css("canvas"), 300.0, 100.0, finger: 2)
+  wait(200ms)
+  expect color(tab, 300.0, 100.0) == Deck.turquoise.paint and marked(tab).is_empty()
+  tab.finger_move(css("canvas"), front.0, front.1, finger: 2)
+  tab.finger_up(finger: 2)
+  wait(2s)
+  expect in_line(tab) == [:orange, :purple, :turquoise] and advice(tab) == rolling
+  expect is_unmoved(tab, :pink) and marked(tab).is_empty() and not is_line_marked(tab)
+}
+
+test "a second finger can't drag while the first has a board in the air" {
+  tab = start_game()
+  tab.finger_down(css("canvas"), 177.0, 348.0)
+  tab.finger_move(css("canvas"), 200.0, 100.0)
+  tab.finger_down(css("canvas"), 267.0, 336.0, finger: 2)
+  tab.finger_move(css("canvas"), front.0, front.1, finger: 2)
+  tab.finger_up(finger: 2)
+  wait(1s)
+  expect color(tab, 200.0, 100.0) == Deck.pink.paint and is_unmoved(tab, :turquoise)
+  expect marked(tab).is_empty() and are_movers_waiting(tab)
+}
+
 test "a second finger's tap waits for the end of a drag" {
   tab = start_game()
   tab.finger_down(css("canvas"), 177.0, 348.0)
