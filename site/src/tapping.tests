@@ -291,6 +291,43 @@ test "a finger can drag the board that it was pressing when another lifted from 
   expect is_unmoved(tab, :pink) and marked(tab).is_empty() and not is_line_marked(tab)
 }
 
+// What a finger on a board has done by the time that another lifts from a tap.
+type HeadStart = nothing | strayed | left_the_road
+
+test "after any tap, whichever finger is still on a board can drag it, like any drag" {
+  set_time_limit(5m)
+  (is_glove_busy, tab) = (each(false, true), start_game())
+  head_start = each(HeadStart.nothing, :strayed, :left_the_road)
+
+  // Finger 1 taps pink, finger 2 drags turquoise, and finger 3 only rests on purple.
+  for order in [[1, 2, 0], [2, 1, 0], [1, 3, 2], [1, 2, 3]] {
+    // If it came first and has moved, that's a real drag, and the tap waits for it.
+    if order[0] == 2 and head_start != :nothing { continue }
+    if is_glove_busy { tap_each(tab, [:yellow]) }
+    for finger in order.filter(finger => finger > 0) {
+      deck = [Deck.pink, :turquoise, :purple][finger - 1]
+      tab.finger_down(css("canvas"), deck.x, deck.y, finger: finger)
+    }
+
+    match head_start {
+      :nothing => {}
+      :strayed => tab.finger_move(css("canvas"), 278.0, 336.0, finger: 2)
+      :left_the_road => tab.finger_move(css("canvas"), 300.0, 100.0, finger: 2)
+    }
+
+    tab.finger_up()
+    if head_start != :left_the_road { tab.finger_move(css("canvas"), 300.0, 100.0, finger: 2) }
+    wait(400ms)
+    expect color(tab, 300.0, 100.0) == Deck.turquoise.paint and marked(tab).is_empty()
+    expect [Deck.pink, :yellow, :purple].all(deck => is_unmoved(tab, deck))
+    if order.has(3) { tab.finger_up(finger: 3) }
+    tab.finger_up(finger: 2)
+    tab.press("escape")
+    tab.click("Start over")
+    wait(1s)
+  }
+}
+
 test "a second finger can't drag while the first has a board in the air" {
   tab = start_game()
   tab.finger_down(css("canvas"), 177.0, 348.0)
