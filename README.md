@@ -46,6 +46,7 @@ Tap any board, and the keyboard's glove fetches that very board and feeds it, at
 - **The glove takes the earliest tapped board that's free,** and never turns back from a free one that it has set out for.
 - **A tapped board that's bearing weight** stays put, stays marked and keeps its turn for when it's free. Later taps go ahead, and the glove holds on to it only while no tapped board is free.
 - **A drag** forgets the taps, and drops the glove's board where it is. A press picks its board up at once, unless the glove is busy. Then it does so as soon as it can't be a tap.
+- **One finger drags at a time.** A finger that's still pressing a board when another lifts from a tap can drag that board, however far it has already moved. During a real drag, a second finger can't.
 - **←** forgets the taps and snatches the handiest board. If the glove has set out for a tapped board that's free, it feeds that one instead. A board that ← has snatched waits for →, and taps wait behind it. If that board is tapped before the glove gets to it, it's fed, once.
 - **Taps outlast** a pause or a crash, but never carry into another trip or street.
 

@@ -9,12 +9,18 @@ import ./rules/point { Point }
 const longest_tap = 300.0
 pub const tap_slack = 10.0
 
-// A press on a board, for as long as it may yet be a tap. `is_repeat` is settled as it begins, or a
-// board that was fed before the finger lifted would be sent for again.
-data Press { board: BoardId, pixel: Point, time: F64, is_repeat: Bool }
-
-// The one pointer that may drag a board. Another finger can shoo or tap, but can't drag a second.
-data Drag { pointer: Int, pixel: Point, has_hold: Bool }
+// A pointer that's down on a board.
+data Press {
+  board: BoardId,
+  start: Point,
+  pixel: Point,
+  time: F64,
+  // This is settled as it begins, or a board that was fed before the lift would be sent for again.
+  is_repeat: Bool,
+  may_be_tap: Bool = true,
+  // The first finger down may drag. If a finger lifts from a tap, so may any that it leaves.
+  may_drag: Bool,
+}
 
 // What a mover does for as long as its key or its button is held.
 pub type Effort = brake | push
@@ -34,7 +40,10 @@ pub const commands: List<Command<Action>> = [
 ]
 
 var presses = Map<Int, Press>()
-var drag: Drag? = none
+
+// The one pointer that has hold of a board. Another finger can shoo or tap, but can't drag a
+// second.
+var dragger: Int? = none
 var listener = shortcuts.Listener()
 var holds = Set<(Effort, Holder)>()
 
@@ -42,8 +51,8 @@ pub live wants_brake = @holds.any(((effort, _)) => effort == :brake)
 pub live wants_push = @holds.any(((effort, _)) => effort == :push)
 
 // Where the player's hand is in the scene, while it has hold of a board.
-pub live hand: Point? = if @drag is some(drag) and drag.has_hold {
-  game.camera.to_scene(drag.pixel)
+pub live hand: Point? = if @dragger is some(pointer) and @presses.get(pointer) is some(pressed) {
+  game.camera.to_scene(pressed.pixel)
 } else {
   none
 }
@@ -69,28 +78,31 @@ pub fn press(event: PointerEvent) {
   if layout.nuisance_near(game.trip, game.camera, point) is some(nuisance) {
     game.shoo(nuisance)
   } else if layout.board_near(game.trip, point) is some(board) {
+    may_drag = not @presses.any((pointer, other) => pointer != event.id and other.may_drag)
     @presses[event.id] = Press {
       board,
+      start: pixel,
       pixel,
       time: event.time_stamp,
       is_repeat: game.is_spoken_for(board) or game.is_on_carried_board(point),
+      may_drag,
     }
 
-    if @drag is not none { return }
-
     // The board is picked up at once, unless that would interrupt the glove for what may be a tap.
-    has_hold = not game.is_glove_busy()
-    @drag = Drag { pointer: event.id, pixel, has_hold }
-    if has_hold { game.grab(board) }
+    if may_drag and not game.is_glove_busy() { pick_up(event.id, board) }
   }
 }
 
+fn pick_up(pointer: Int, board: BoardId) {
+  game.grab(board)
+  @dragger = pointer
+  for other, edit pressed in @presses { pressed.may_drag = other == pointer }
+}
+
 pub fn move(event: PointerEvent) {
-  pixel = Point(event.x, event.y)
-  if edit @drag is some(drag) and drag.pointer == event.id { drag.pixel = pixel }
-  if @presses.get(event.id) is some(pressed) and pressed.pixel.distance_to(pixel) > tap_slack {
-    rule_out_tap(event.id)
-  }
+  edit pressed = @presses.get(event.id) else return
+  pressed.pixel = Point(event.x, event.y)
+  if pressed.start.distance_to(pressed.pixel) > tap_slack { rule_out_tap(event.id) }
 }
 
 // A pointer that's held still sends no events, so each frame calls this.
@@ -101,38 +113,45 @@ pub fn notice_long_presses(now: F64) {
 }
 
 fn rule_out_tap(pointer: Int) {
-  pressed = @presses.swap_remove(pointer) else return
-  if edit @drag is some(drag) and drag.pointer == pointer {
-    game.dismiss_glove()
-    game.grab(pressed.board)
-    drag.has_hold = true
-  }
+  edit pressed = @presses.get(pointer) else return
+  if not pressed.may_be_tap { return }
+  pressed.may_be_tap = false
+  take_over_if_dragging(pointer)
+}
+
+fn take_over_if_dragging(pointer: Int) {
+  pressed = @presses.get(pointer) else return
+  if pressed.may_be_tap or not pressed.may_drag { return }
+  game.dismiss_glove()
+  pick_up(pointer, pressed.board)
 }
 
 pub fn lift(event: PointerEvent) {
   move(event)
   notice_long_presses(event.time_stamp)
-  tap = @presses.swap_remove(event.id)
-  if @drag?.pointer == some(event.id) {
-    if @hand is some(hand) {
-      game.release(if tap is none { layout.drop_at(game.trip, hand) } else { :where_it_was })
-    }
-
-    @drag = none
+  lifted = @presses.swap_remove(event.id) else return
+  if @dragger == some(event.id) {
+    point = game.camera.to_scene(lifted.pixel)
+    game.release(if lifted.may_be_tap { :where_it_was } else { layout.drop_at(game.trip, point) })
+    @dragger = none
   }
 
-  if tap is some(tapped) and not tapped.is_repeat { game.send_glove_for(tapped.board) }
+  if not lifted.may_be_tap { return }
+  if not lifted.is_repeat { game.send_glove_for(lifted.board) }
+  if @dragger is not none { return }
+  for _, edit pressed in @presses { pressed.may_drag = true }
+  for pointer in @presses.keys() { take_over_if_dragging(pointer) }
 }
 
 pub fn cancel(event: PointerEvent) {
+  if @presses.get(event.id)?.may_drag == some(true) { let_go() }
   @presses.swap_remove(event.id)
-  if @drag?.pointer == some(event.id) { let_go() }
 }
 
 // Ends a gesture that has been interrupted. A board that's in hand falls where it is.
 fn let_go() {
   if @hand is some(hand) { game.release(layout.road_under(game.trip, hand)) }
-  @drag = none
+  @dragger = none
   @presses.clear()
   @holds.clear()
 }
