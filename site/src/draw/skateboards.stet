@@ -14,7 +14,12 @@ pub fn draw(pen: Pen, trip: Trip, motion: Motion, place: Place) {
     board = trip.rig.boards[id]
     at = motion.drawn_spot(trip, id)
     wobble = if trip.grip == some(id) { 0.05 * (30.0 * motion.clock).sin() } else { 0.0 }
-    angle = if place == :held { carried_angle } else { slope_beside_piano(trip, board.offset) + wobble }
+    angle = if place == :held {
+      carried_angle
+    } else {
+      slope_beside_piano(trip, board.offset) + wobble
+    }
+
     pen.placed(at, angle: angle, size: if place == :held { carried_size } else { 1.0 }, () => {
       if place == :loose { pen.oval("#00000030", 0.0, 0.0, 0.46, 0.06) }
       draw_wheels(pen, 4.0 * (trip.rig.distance + board.offset))
