@@ -4,8 +4,14 @@ import ./playing { push_to_the_end, start_game, start_tour }
 
 with test_tabs
 
+// A card is tightest at the limits, and just past each size at which style.css gives it more room.
+const widths = [320, 385, 576, 640, 641, 700, 740, 1024, 1120, 1920]
+const heights = [280, 337, 513, 520, 560, 568, 577, 657, 1080]
+
 fn windows() -> List<(Int, Int)> {
-  [(320, 568), (640, 280), (740, 280), (641, 560), (700, 560), (1024, 520)]
+  widths
+    .flat_map(width => heights.map(height => (width, height)))
+    .filter(((width, height)) => width >= 640 or height >= 568)
 }
 
 // Checks that the card's top and all of its choices are in view at once, with nothing off its
