@@ -36,6 +36,8 @@ The plumb line on the piano is its balance point, and the bar beneath spans its 
 
 A trip ends at the hall, or when the last key breaks. On a single trip, a piano that loses its last key and then skids to the hall is still "Delivered!", with no keys to count. Each of the three routes is generated afresh, and "Copy link" shares the street that you just played. The browser remembers your best count on each route.
 
+In any window of at least 320 by 568, or at least 640 by 280, every card shows its choices whole without scrolling, and clips nothing at the sides. Its other contents may scroll up and down.
+
 ## Tapping a board
 
 Tap any board, and the keyboard's glove fetches that very board and feeds it, at its usual speed.
@@ -121,7 +123,7 @@ A trip moves in steps of up to a hundredth of a second. The balance point's form
 
 The proofs say nothing of a call that panics, and the tilt's range is checked as the game runs. Nor do they rule out a figure that's not a number (NaN), and the count is proved final only if the speed is a number, and not negative. Trips with generated moves test that none of that happens.
 
-The streets, the cats, the drains, the second that a door gives, what pushing gains and costs, the controls and everything that the page shows are tested and not proved. The page tests play a whole trip and tours to each of their three endings, one of them eleven streets long, and read the boards, the bar, the plumb bob and the keys back from the canvas. No test listens to the sound.
+The streets, the cats, the drains, the second that a door gives, what pushing gains and costs, the controls and everything that the page shows are tested and not proved. The page tests play a whole trip and tours to each of their three endings, one of them eleven streets long, and read the boards, the bar, the plumb bob and the keys back from the canvas. They tap Pause and Sound with up to four other fingers down, and measure each of the five cards in 75 sizes of window. No test listens to the sound.
 
 ## The code
 

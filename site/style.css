@@ -60,13 +60,22 @@ footer.hud { bottom: 0; align-items: center; }
 
 .coach { margin: 0 auto; padding: 0.5rem 1.1rem; border-radius: 1.25rem; background: #2b2233d9; color: var(--ivory); font-weight: 600; text-align: center; }
 
+/* When a card is too tall for the window, one part of it scrolls, and its choices stay in view. */
+.title-card, dialog[open] { display: flex; flex-direction: column; }
+:is(.title-card, dialog) > * { flex: none; }
+:is(.title-card, dialog) > .scrolls { flex: 0 1 auto; overflow-y: auto; }
+dialog[open] { max-height: calc(100% - 0.75rem); }
+
+/* This leaves room for a focus ring. */
+dialog > .scrolls { margin-inline: -0.3rem; padding-inline: 0.3rem; }
+
 /* The title card */
-.title-card { position: absolute; top: 50%; right: 4vw; translate: 0 -50%; display: grid; gap: 1rem; width: min(26rem, 44vw); max-height: 96%; overflow: auto; padding: 1.6rem; }
+.title-card { position: absolute; top: 50%; right: 4vw; translate: 0 -50%; gap: 1rem; width: clamp(21rem, 44vw, 26rem); max-height: 96%; overflow: auto; padding: 1.6rem; container-type: inline-size; }
 .title-card p { margin: 0; }
-h1 { margin: 0; font: bold 3.2rem/0.95 var(--font-heading); }
+h1 { margin: 0; font: bold min(3.2rem, 14.3cqw)/0.95 var(--font-heading); }
 h1 em { color: var(--red); font-weight: normal; }
 .routes { display: grid; gap: 0.5rem; }
-.route { display: grid; grid-template-columns: 1fr auto; gap: 0 0.5rem; height: auto; padding: 0.55rem 0.9rem; text-align: left; }
+.route { display: grid; grid-template-columns: 1fr auto; gap: 0 0.5rem; height: auto; padding: 0.55rem 0.9rem; text-align: left; white-space: normal; }
 .route b { font: bold 1.2rem var(--font-heading); }
 .route small { grid-row: 2; color: inherit; font-weight: normal; }
 .best { grid-area: 1 / 2 / 3; font-size: 0.85rem; font-weight: 700; }
@@ -83,6 +92,7 @@ dialog h2 { font: bold 1.8rem/1.1 var(--font-heading); }
 .results .verdict { margin-top: 0; font: italic 1.15rem var(--font-heading); }
 .results .keyboard { height: min(5.5rem, 15vh, 15vw); margin-top: 0.8rem; border-top: 0.4rem solid #5d2c22; cursor: pointer; }
 .results .recital { margin: 0.3rem 0 1rem; font-size: 0.9rem; }
+.results .scrolls > :last-child { margin-bottom: 0; }
 .tally { display: flex; gap: 0.5rem; justify-content: space-evenly; }
 .tally div { display: flex; flex-direction: column-reverse; justify-content: start; }
 .tally dt { margin: 0; font-size: 0.8rem; }
@@ -105,33 +115,60 @@ dialog h2 { font: bold 1.8rem/1.1 var(--font-heading); }
   .keys-help, dl.shortcuts { display: none; }
 }
 
-@media (max-width: 40rem), (max-height: 32rem) {
+@media (max-width: 40rem), (max-height: 41rem) {
   .title-card { gap: 0.6rem; padding: 0.9rem 1rem; font-size: 0.85rem; }
   h1 { font-size: 1.7rem; }
   .route { padding-block: 0.3rem; }
+  .route b { font-size: 1rem; }
   .route small { font-size: 0.8rem; line-height: 1.2; }
+}
+
+@media (max-width: 40rem), (max-height: 36rem) {
   .tour-card .choices button { padding-inline: 0.6rem; font-size: 0.9rem; }
   .tour-card:has(.ledger) .choices button { padding-inline: 0.45rem; }
-  .route b, .gauge b { font-size: 1rem; }
-  .gauge p { font-size: 0.75rem; }
-  .coach { font-size: 0.85rem; }
   dialog h2 { font-size: 1.3rem; }
 }
 
-@media (max-height: 32rem) {
-  .results { padding-block: 0.5rem 0.7rem; }
-  .results > *, .results :is(.keyboard, .recital, .verdict) { margin-block: 0 0.25rem; }
+@media (max-width: 40rem), (max-height: 32rem) {
+  .gauge b { font-size: 1rem; }
+  .gauge p { font-size: 0.75rem; }
+  .coach { font-size: 0.85rem; }
+}
+
+/* The count's six figures go in two rows, and a hall's four close up. */
+@media (max-width: 24rem) {
+  .scrolls > .tally { display: grid; grid-template-columns: repeat(3, 1fr); }
   .tally dd { font-size: 1.1rem; }
+}
+
+@media (max-height: 36rem) {
+  .results { padding-block: 0.5rem 0.7rem; }
+  .results > *, .results :is(.docket, .keyboard, .recital, .verdict) { margin-block: 0 0.25rem; }
+  .tally dd { font-size: 1.1rem; }
+}
+
+@media (max-height: 32rem) {
   .title-card { gap: 0.4rem; padding-block: 0.5rem; line-height: 1.25; }
   .routes { gap: 0.25rem; }
   .route { min-height: 0; padding-block: 0.15rem; }
 }
 
 /* On a phone that's held sideways, a tour's money goes beside the count. */
-@media (max-height: 32rem) and (orientation: landscape) {
-  .tour-card { display: grid; grid-template-columns: 4fr 5fr; gap: 0 1rem; align-items: center; }
-  .ledger { max-height: calc(100dvh - 13rem); }
+@media (max-height: 36rem) and (orientation: landscape) {
+  .tour-card[open] { display: grid; grid-template: minmax(0, 1fr) auto / 4fr 5fr; gap: 0 1rem; align-items: center; }
+  .tour-card > .scrolls { max-height: 100%; }
+  .ledger { max-height: calc(100dvh - 12.5rem); }
   .tour-card > .choices { grid-column: 1 / 3; }
+}
+
+/* With its address bar showing, it has less height still. */
+@media (max-height: 21rem) {
+  .title-card { width: 30rem; }
+  .routes { grid-template-columns: 1fr 1fr; }
+  .route small { grid-column: 1 / 3; }
+  .best { grid-area: 1 / 2; }
+  .results h2 b { font-size: 1.4em; }
+  .results .verdict { font-size: 1rem; }
 }
 
 /* Where there's room, the advice is centered in the window. */
@@ -140,7 +177,7 @@ dialog h2 { font: bold 1.8rem/1.1 var(--font-heading); }
 }
 
 /* Where there's room, the count leaves the delivered piano in view. */
-@media (min-width: 70rem) and (min-aspect-ratio: 3 / 2) {
+@media (min-width: 70rem) and (min-height: 21rem) and (min-aspect-ratio: 3 / 2) {
   .results { width: min(46rem, 44vw); margin-right: 2.5vw; }
 }
 

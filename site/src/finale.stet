@@ -27,7 +27,7 @@ pub view Finale(tour: Tour, ending: Ending) {
     on.close={game.show_title()}
     on.keydown={controls.ignore_held_key(event)}
   >
-    <div>
+    <div class="scrolls">
       <p class="docket">"Tour No. {tour.number}"</p>
       <Count outcome="working"/>
     </div>

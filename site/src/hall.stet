@@ -13,7 +13,7 @@ pub view Hall(tour: Tour) {
     on.close={}
     on.keydown={controls.ignore_held_key(event)}
   >
-    <div>
+    <div class="scrolls">
       <p class="docket">"Tour No. {tour.number}, hall {tour.hall()}"</p>
       <Count outcome="working"/>
     </div>

@@ -17,7 +17,7 @@ live is_tour_suggested = game.invitation is none and game.tour_invitation is not
 pub view TitleCard() {
   <section class="title-card">
     <h1>"Piano " <em>"on"</em> " Skateboards"</h1>
-    <p>
+    <p class="scrolls">
       "The movers forgot their dolly. As each board slips out the back, "
       <b>"tap it or drag it under the front"</b>
       ". Tap cats and doors, and arrive with all the keys you can."
@@ -85,11 +85,13 @@ pub view PauseMenu() {
     on.keydown={controls.ignore_held_key(event)}
   >
     <h2>"Intermission"</h2>
-    <p>
-      "The plumb line is the piano's balance point. Keep it over the bar that's under the boards. "
-      "Braking buys you time, but swings it forward. Pushing gains speed, and swings it back."
-    </p>
-    <shortcuts.Sheet commands={controls.commands}/>
+    <div class="scrolls">
+      <p class="muted">
+        "The plumb line is the piano's balance point. Keep it over the bar that's under the boards. "
+        "Braking buys you time, but swings it forward. Pushing gains speed, and swings it back."
+      </p>
+      <shortcuts.Sheet commands={controls.commands}/>
+    </div>
     <div class="choices">
       <button class="primary" autofocus on.click={game.resume()}>"Resume"</button>
       <button on.click={game.retry()}>"Start over"</button>

@@ -27,9 +27,11 @@ pub view Results() {
     on.close={game.show_title()}
     on.keydown={controls.ignore_held_key(event)}
   >
-    <p class="docket">"{@street.route.title}, No. {@street.seed}"</p>
-    <Count/>
-    <Tally/>
+    <div class="scrolls">
+      <p class="docket">"{@street.route.title}, No. {@street.seed}"</p>
+      <Count/>
+      <Tally/>
+    </div>
     <div class="choices">
       <button class="primary" on.click={game.play(address.anywhere_on(@street.route))}>
         "New street"
