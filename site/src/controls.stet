@@ -41,9 +41,9 @@ pub const commands: List<Command<Action>> = [
 
 var presses = Map<Int, Press>()
 
-// The one pointer that has hold of a board. Another finger can shoo or tap, but can't drag a
-// second.
+// The one pointer that has hold of a board. Another finger can shoo or tap, but can't drag.
 var dragger: Int? = none
+
 var listener = shortcuts.Listener()
 var holds = Set<(Effort, Holder)>()
 
@@ -138,6 +138,8 @@ pub fn lift(event: PointerEvent) {
 
   if not lifted.may_be_tap { return }
   if not lifted.is_repeat { game.send_glove_for(lifted.board) }
+
+  // Unless another finger has hold of a board, the next to stop being a tap gets the drag.
   if @dragger is not none { return }
   for _, edit pressed in @presses { pressed.may_drag = true }
   for pointer in @presses.keys() { take_over_if_dragging(pointer) }

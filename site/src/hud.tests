@@ -108,7 +108,6 @@ fn perch(tab: BrowserTab, fingers: [Int]) {
 test "Sound and Pause answer a tap just once, wherever other fingers are and whenever they land" {
   set_time_limit(5m)
   (do_others_land_first, tab) = (each(true, false), start_tour())
-  tab.set_frame_rate(2)
   expect tab.count(css("header.hud button")) == 2
   for mix in 0..16 {
     others = [1, 2, 3, 4].filter(finger => (mix >> (finger - 1)) & 1 == 1)

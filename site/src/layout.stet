@@ -45,7 +45,9 @@ pub fn feed_spot(trip: Trip) -> Point { beside_piano(trip, feed_offset(trip.rig.
 // it's drawn, it counts as being there instead, and covers whatever it's passing.
 pub fn board_near(trip: Trip, point: Point, carried_at: Point? = none) -> BoardId? {
   held = trip.rig.held()
-  if held is not none and carried_at is some(at) and is_on_carried_board(point - at) { return held }
+  if held is not none and carried_at is some(at) and is_in_carried_outline(point - at) {
+    return held
+  }
 
   var candidates = List<(BoardId, F64)>(), is_on_a_board = false
   for id in 0..board_count {
@@ -61,7 +63,7 @@ pub fn board_near(trip: Trip, point: Point, carried_at: Point? = none) -> BoardI
 }
 
 // `point` is measured from the board's spot.
-fn is_on_carried_board(point: Point) -> Bool {
+fn is_in_carried_outline(point: Point) -> Bool {
   level = point.turned(-carried_angle)
   level.x.abs() < carried_size * board_reach + carried_margin
     and -carried_size * board_top - carried_margin < level.y < carried_margin
