@@ -45,6 +45,15 @@ test "a tour that's ended at its second hall lists both streets, and its purse i
   expect_to_fit(tab, ".title-card", ".routes > :last-child")
 }
 
+test "Escape leaves the last card for the title card, which shows the purse as the best" {
+  set_time_limit(5m)
+  tab = start_tour()
+  push_to_the_end(tab)
+  tab.click("End tour")
+  tab.press("escape")
+  expect tab.texts(css("h1, h2, .best")) == ["Piano on Skateboards", "Best: $164"]
+}
+
 test "the clock warns of its last ten seconds, and a missed curtain ends the tour with no fee" {
   set_time_limit(8m)
   tab = start_tour()

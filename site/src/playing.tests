@@ -1,14 +1,19 @@
 // Helpers for page tests. Their pixels are worked out by hand, and not by the page's own camera.
 import test_tabs { BrowserTab, css, open_blank_tab, wait }
 
-// In a window of 1000 by 500, a meter is 50 pixels, and the piano stands at (380, 320).
-// This street has a car at 20 meters, a cat at 39 and a drain at 58.
-pub fn start_game() -> BrowserTab {
+// Opens the title card, with a link to a street that has a car at 20 meters, a cat at 39 and a
+// drain at 58. In a window of 1000 by 500, a meter is 50 pixels, and the piano is at (380, 320).
+pub fn open_game() -> BrowserTab {
   tab = open_blank_tab()
   tab.resize(1000, 500)
   tab.add_touch_screen()
   tab.set_frame_rate(10)
   tab.visit("/?route=adagio&number=5")
+  tab
+}
+
+pub fn start_game() -> BrowserTab {
+  tab = open_game()
   tab.click(css(".route.primary"))
   wait(200ms)
   tab

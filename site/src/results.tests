@@ -1,5 +1,5 @@
 import test_tabs { BrowserTab, css, wait }
-import ./playing { color, finish_trip, start_game }
+import ./playing { color, finish_trip, push_to_the_end, start_game }
 
 with test_tabs
 
@@ -82,4 +82,20 @@ test "a player who never drops the piano, but ignores both car doors, arrives wi
   tab.click("Pause")
   tab.click("Menu")
   expect tab.texts(css(".best")) == ["Best: 78", "Best: 85"]
+}
+
+test "from the count, New street draws another number on the same route, and Escape leaves" {
+  set_time_limit(5m)
+  tab = start_game()
+  push_to_the_end(tab)
+  expect tab.texts(css(".docket")) == ["Adagio Avenue, No. 5"]
+  tab.click("New street")
+  expect tab.texts(css(".distance span")) == ["120 m to go", "Adagio Avenue"]
+  expect tab.texts(css(".key-count span")) == ["88 working", "0 broken"]
+  push_to_the_end(tab)
+  expect tab.texts(css(".docket")) is [docket]
+    and docket.starts_with("Adagio Avenue, No. ")
+    and docket != "Adagio Avenue, No. 5"
+  tab.press("escape")
+  expect tab.texts(css("h1, h2")) == ["Piano on Skateboards"]
 }

@@ -39,6 +39,11 @@ fn in_line(tab: BrowserTab) -> List<Deck> { decks_along(tab, 308.0, 290, 550) }
 
 fn in_gutter(tab: BrowserTab) -> List<Deck> { decks_along(tab, 365.0, 150, 400) }
 
+// A loose board lags behind a rolling piano, but keeps to its lane.
+fn is_on_the_road(tab: BrowserTab, deck: Deck) -> Bool {
+  decks_along(tab, deck.y, 150, 290).has(deck)
+}
+
 fn is_unmoved(tab: BrowserTab, deck: Deck) -> Bool { color(tab, deck.x, deck.y) == deck.paint }
 
 // Lists the boards that have a tag over the place where they started.
@@ -353,6 +358,42 @@ test "a second finger's tap waits for the end of a drag" {
   tab.finger_up()
   wait(1.5s)
   expect in_line(tab) == [:orange, :purple, :pink, :yellow]
+}
+
+test "during a drag, the left arrow forgets a second finger's tap, and leaves the board in hand" {
+  tab = start_game()
+  tab.finger_down(css("canvas"), Deck.pink.x, Deck.pink.y)
+  tab.finger_move(css("canvas"), 200.0, 100.0)
+  tab.finger_down(css("canvas"), Deck.yellow.x, Deck.yellow.y, finger: 2)
+  tab.finger_up(finger: 2)
+  wait(200ms)
+  expect marked(tab) == [:yellow]
+  tab.press("left")
+  wait(200ms)
+  expect marked(tab).is_empty() and color(tab, 200.0, 100.0) == Deck.pink.paint
+  tab.finger_move(css("canvas"), front.0, front.1)
+  tab.finger_up()
+  wait(2s)
+  expect in_line(tab) == [:orange, :purple, :pink] and is_on_the_road(tab, :yellow)
+}
+
+test "a touch that's canceled while the glove is busy is no tap, and earlier taps still count" {
+  tab = start_game()
+  tap_each(tab, [:yellow, :pink])
+  wait(200ms)
+  tab.finger_down(css("canvas"), Deck.turquoise.x, Deck.turquoise.y)
+  wait(100ms)
+  tab.cancel_touch()
+  wait(3s)
+  expect in_line(tab) == [:orange, :purple, :yellow, :pink] and is_on_the_road(tab, :turquoise)
+}
+
+test "a right click neither moves a board nor sends the glove" {
+  tab = start_game()
+  point(tab, Deck.pink.x, Deck.pink.y)
+  tab.right_click(css("canvas"))
+  wait(2s)
+  expect Deck.all.all(deck => is_unmoved(tab, deck)) and are_movers_waiting(tab)
 }
 
 test "a tap on a board that another finger is carrying adds nothing" {
