@@ -4,7 +4,9 @@ import widgets/toasts
 import ./controls
 import ./draw/pen { Pen }
 import ./draw/scene
+import ./efforts
 import ./finale { Finale }
+import ./fingers
 import ./game
 import ./hall { Hall }
 import ./hud { Hud }
@@ -20,10 +22,10 @@ view Page() {
       role="img"
       aria-label="A piano on skateboards, on a hilly street"
       on.mount={await animate(element)}
-      on.pointerdown={controls.press(event)}
-      on.pointermove={controls.move(event)}
-      on.pointerup={controls.lift(event)}
-      on.pointercancel={controls.cancel(event)}
+      on.pointerdown={fingers.press(event)}
+      on.pointermove={fingers.move(event)}
+      on.pointerup={fingers.lift(event)}
+      on.pointercancel={fingers.cancel(event)}
     ></canvas>
     if game.phase is :playing | :paused { <Hud/> }
     if game.phase == :title { <TitleCard/> }
@@ -48,12 +50,12 @@ fn animate(canvas: HTMLCanvasElement) {
   var last_frame = await Window.next_frame()
   loop {
     now = await Window.next_frame()
-    controls.notice_long_presses(now)
+    fingers.notice_long_presses(now)
     game.advance(
       min((now - last_frame) / 1000.0, longest_frame),
-      controls.hand,
-      controls.wants_brake,
-      controls.wants_push,
+      fingers.hand,
+      efforts.wants_brake,
+      efforts.wants_push,
     )
     last_frame = now
     scene.draw(

@@ -1,7 +1,8 @@
 // The figures and buttons that are on screen during a trip.
 import icons { Icon }
 import ./coach
-import ./controls { Effort, tap_slack }
+import ./efforts { Effort }
+import ./fingers { tap_slack }
 import ./game
 import ./keyboard { Keyboard }
 import ./rules/curtain { Curtain }
@@ -113,11 +114,11 @@ view EffortButton(effort: Effort, is_on: Bool, children: view()) {
   // With a handler for moves, the button hears the pointer lift even if it has slid off.
   <button
     aria-pressed={is_on}
-    on.pointerdown={if event.button == 0 { controls.hold(effort, :pointer(event.id)) }}
+    on.pointerdown={if event.button == 0 { efforts.start(effort, :pointer(event.id)) }}
     on.contextmenu={event.prevent_default()}
     on.pointermove={}
-    on.pointerup={controls.release(effort, :pointer(event.id))}
-    on.pointercancel={controls.release(effort, :pointer(event.id))}
+    on.pointerup={efforts.stop(effort, :pointer(event.id))}
+    on.pointercancel={efforts.stop(effort, :pointer(event.id))}
   >
     children()
   </button>

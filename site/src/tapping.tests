@@ -388,6 +388,20 @@ test "a touch that's canceled while the glove is busy is no tap, and earlier tap
   expect in_line(tab) == [:orange, :purple, :yellow, :pink] and is_on_the_road(tab, :turquoise)
 }
 
+test "a canceled touch on a board lets go of the brake, whether or not it had picked the board up" {
+  (is_glove_busy, tab) = (each(false, true), start_game())
+  feed_by_keyboard(tab)
+  tab.key_down("space")
+  wait(1.5s)
+  if is_glove_busy { tap_each(tab, [:yellow]) }
+  tab.finger_down(css("canvas"), Deck.pink.x, Deck.pink.y)
+  wait(100ms)
+  expect tab.attribute("Brake", "aria-pressed") == "true"
+  tab.cancel_touch()
+  wait(100ms)
+  expect tab.attribute("Brake", "aria-pressed") == "false"
+}
+
 test "a right click neither moves a board nor sends the glove" {
   tab = start_game()
   point(tab, Deck.pink.x, Deck.pink.y)
