@@ -27,8 +27,9 @@ data Press {
   start: Point,
   pixel: Point,
   time: F64,
-  // This is settled as it begins, or a board that was fed before the lift would be sent for again.
-  is_repeat: Bool,
+  // It's for a board that's spoken for, or is on one that's being carried. This is settled as it
+  // begins, or a board that was fed before the lift would be sent for again.
+  tap_adds_nothing: Bool,
 }
 
 var presses = Map<Int, Press>()
@@ -52,7 +53,7 @@ pub fn press(event: PointerEvent) {
       start: pixel,
       pixel,
       time: event.time_stamp,
-      is_repeat: game.is_spoken_for(board) or game.is_on_carried_board(point),
+      tap_adds_nothing: game.is_spoken_for(board) or game.is_on_carried_board(point),
     }
 
     if role.has_board { game.grab(board) }
@@ -106,7 +107,7 @@ pub fn lift(event: PointerEvent) {
   lifted = @presses.swap_remove(event.id) else return
   if lifted.role.has_board { put_down(lifted) }
   if lifted.role.may_tap {
-    if not lifted.is_repeat { game.send_glove_for(lifted.board) }
+    if not lifted.tap_adds_nothing { game.send_glove_for(lifted.board) }
     offer_the_drag()
   }
 }

@@ -184,8 +184,8 @@ pub fn is_glove_busy() -> Bool { @glove is some(glove) and glove.is_busy() }
 pub fn is_spoken_for(id: BoardId) -> Bool { (@glove else Glove()).is_spoken_for(id, @trip) }
 
 pub fn is_on_carried_board(point: Point) -> Bool {
-  id = @trip.rig.held() else return false
-  layout.board_near(@trip, point, carried_at: @motion.drawn_spot(@trip, id)) == some(id)
+  @trip.rig.held() is some(id)
+    and layout.is_on_carried_board(@trip, @motion.drawn_spot(@trip, id), point)
 }
 
 // The glove drops any board that it has, and the waiting taps go with it.

@@ -14,6 +14,12 @@ const shoo_radius = 1.3
 const board_reach = 0.47
 const board_top = 0.36
 
+// A miss is measured from this many meters above a board's spot.
+const board_middle = 0.2
+
+// A loose board wins a call that's this close, since that's nearly always the one that was meant.
+const close_call = 0.35
+
 // One that's in hand is drawn tilted and larger. The margin is as far as the picture ever shakes.
 pub const carried_angle = -0.12
 pub const carried_size = 1.2
@@ -40,26 +46,54 @@ pub fn glove_spot(trip: Trip, glove: Glove) -> Point {
 
 pub fn feed_spot(trip: Trip) -> Point { beside_piano(trip, feed_offset(trip.rig.boards)) }
 
-// A loose board wins a close call, since that's nearly always the one that was meant. A board in
-// hand counts as being where it was picked up, until another rolls there. Given `carried_at`, where
-// it's drawn, it counts as being there instead, and covers whatever it's passing.
-pub fn board_near(trip: Trip, point: Point, carried_at: Point? = none) -> BoardId? {
-  held = trip.rig.held()
-  if held is not none and carried_at is some(at) and is_in_carried_outline(point - at) {
+// Finds the board that a press is meant for. One that's in hand counts as being where it was picked
+// up, until another rolls there.
+pub fn board_near(trip: Trip, point: Point) -> BoardId? {
+  others = aims_at_boards_not_in_hand(trip, point)
+  if trip.rig.held() is some(held)
+      and aim_at(trip, held, board_spot(trip, held), point) is some(aim)
+      and others.all(other => aim.wins_in_hand(other)) {
     return held
   }
 
-  var candidates = List<(BoardId, F64)>(), is_on_a_board = false
+  others.min_by(other => other.rank())?.id
+}
+
+// A carried board covers whatever it's passing. Outside its outline, it has to win the press.
+pub fn is_on_carried_board(trip: Trip, drawn_at: Point, point: Point) -> Bool {
+  held = trip.rig.held() else return false
+  if is_in_carried_outline(point - drawn_at) { return true }
+  aim = aim_at(trip, held, drawn_at, point) else return false
+  aims_at_boards_not_in_hand(trip, point).all(other => aim.wins_in_hand(other))
+}
+
+// How near a press came to a board that it could be meant for.
+data Aim { id: BoardId, miss: F64, is_loose: Bool }
+
+fn aim_at(trip: Trip, id: BoardId, at: Point, point: Point) -> Aim? {
+  miss = (at - Point(0.0, board_middle)).distance_to(point)
+  is_loose = trip.rig.boards[id].place == :loose
+  if miss < grab_radius { Aim { id, miss, is_loose } } else { none }
+}
+
+fn aims_at_boards_not_in_hand(trip: Trip, point: Point) -> List<Aim> {
+  var aims = List<Aim>()
   for id in 0..board_count {
-    at = if held == some(id) and carried_at is some(drawn) { drawn } else { board_spot(trip, id) }
-    miss = (at - Point(0.0, 0.2)).distance_to(point)
-    handicap = if trip.rig.boards[id].place == :loose { 0.0 } else { 0.35 }
-    if miss < grab_radius { candidates.push((id, miss + handicap)) }
-    if miss < board_reach and held != some(id) { is_on_a_board = true }
+    if trip.rig.boards[id].place == :held { continue }
+    if aim_at(trip, id, board_spot(trip, id), point) is some(aim) { aims.push(aim) }
   }
 
-  if is_on_a_board { candidates.retain(((id, _)) => held != some(id)) }
-  (try candidates.min_by(candidate => candidate.1)).0
+  aims
+}
+
+// The lowest wins.
+fn Aim.rank(self) -> (F64, BoardId) {
+  (if @is_loose { @miss } else { @miss + close_call }, @id)
+}
+
+// A board in hand never takes a press that's right on another.
+fn Aim.wins_in_hand(self, other: Aim) -> Bool {
+  other.miss >= board_reach and @rank() < other.rank()
 }
 
 // `point` is measured from the board's spot.

@@ -57,14 +57,14 @@ fn expect_taps_to_land(trip: Trip, motion: Motion) {
   at = motion.drawn_spot(trip, carried)
   for (x, y) in board_parts {
     point = at + Point(1.2 * x, 1.2 * y).turned(-0.12)
-    expect board_near(trip, point, carried_at: at) == some(carried)
+    expect is_on_carried_board(trip, at, point)
   }
 
   for id in 0..board_count {
     if id == carried or board_spot(trip, id).distance_to(at) < 1.5 { continue }
     for x in [-0.3, 0.0, 0.3] {
       point = board_spot(trip, id) + Point(x, -0.24)
-      expect board_near(trip, point, carried_at: at) != some(carried)
+      expect not is_on_carried_board(trip, at, point)
       expect board_near(trip, point) is some(found) and found != carried
     }
   }
