@@ -42,8 +42,8 @@ pub fn key_down(event: KeyEvent) {
   if game.phase != :playing { return }
   chosen = @listener.press(event, commands) else return
   match chosen {
-    :snatch => if fingers.hand is none { game.send_glove_back() } else { game.dismiss_glove() }
-    :feed => game.send_glove_forward()
+    :snatch => if fingers.hand is none { game.snatch() } else { game.dismiss_glove() }
+    :feed => game.feed()
     :shoo => if not event.repeat and game.trip.nuisances().first() is some(first) {
       game.shoo(first)
     }

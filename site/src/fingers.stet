@@ -107,7 +107,7 @@ pub fn lift(event: PointerEvent) {
   lifted = @presses.swap_remove(event.id) else return
   if lifted.role.has_board { put_down(lifted) }
   if lifted.role.may_tap {
-    if not lifted.tap_adds_nothing { game.send_glove_for(lifted.board) }
+    if not lifted.tap_adds_nothing { game.tap(lifted.board) }
     offer_the_drag()
   }
 }

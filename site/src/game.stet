@@ -195,16 +195,16 @@ pub fn dismiss_glove() {
   }
 }
 
-pub fn send_glove_for(id: BoardId) {
+pub fn tap(id: BoardId) {
   if @glove is none { @glove = Glove() }
-  if edit @glove is some(glove) { glove.send_for(id, edit @trip) }
+  if edit @glove is some(glove) { glove.tap(id, edit @trip) }
 }
 
-pub fn send_glove_back() {
+pub fn snatch() {
   if @glove is none { @glove = Glove() }
-  if edit @glove is some(glove) { glove.fetch(edit @trip) }
+  if edit @glove is some(glove) { glove.snatch(edit @trip) }
 }
 
-pub fn send_glove_forward() {
-  if edit @glove is some(glove) { glove.deliver() }
+pub fn feed() {
+  if edit @glove is some(glove) { glove.feed() }
 }

@@ -79,7 +79,7 @@ test "in every frame, a tap is for the carried board if it's on it, and not if i
   var trip = Trip(route, seed), glove = Glove()
   var motion = Motion(trip)
   for (id, frames) in taps {
-    glove.send_for(id, edit trip)
+    glove.tap(id, edit trip)
     for _ in 0..frames {
       trip.advance(frame, false)
       glove.advance(frame, edit trip)

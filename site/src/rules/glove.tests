@@ -11,15 +11,15 @@ fn Glove.work(edit self, frames: Int, edit trip: Trip) {
   }
 }
 
-test "the glove holds on to a board until it's told to deliver it" {
+test "the glove holds on to a board until it's told to feed it" {
   var trip = Trip(:adagio, 1), glove = Glove()
-  glove.deliver()
+  glove.feed()
   glove.work(100, edit trip)
   expect trip.grip is none and trip.tally.feeds == 0
-  glove.fetch(edit trip)
+  glove.snatch(edit trip)
   glove.work(100, edit trip)
   expect trip.rig.held() == some(2)
-  glove.deliver()
+  glove.feed()
   glove.work(100, edit trip)
   expect trip.grip is none and trip.tally.feeds == 1
 }
@@ -27,8 +27,8 @@ test "the glove holds on to a board until it's told to deliver it" {
 test "the glove is quick enough to deliver a perfect piano" (route: Route, seed: u16) {
   var trip = Trip(route, seed), glove = Glove()
   while not trip.is_over() {
-    glove.fetch(edit trip)
-    glove.deliver()
+    glove.snatch(edit trip)
+    glove.feed()
     for nuisance in trip.nuisances() { trip.shoo(nuisance) }
     glove.work(5, edit trip)
   }
@@ -51,7 +51,7 @@ fn Glove.boards_fed(edit self, frames: Int, edit trip: Trip) -> List<BoardId> {
 
 test "the glove passes two handier boards for a tapped one, at eight meters a second" {
   var trip = Trip(:adagio, 1), glove = Glove()
-  glove.send_for(pink, edit trip)
+  glove.tap(pink, edit trip)
 
   // It's 4.05 meters there, or 26 frames, and then 5.55 to the nose, or 35.
   expect glove.boards_fed(60, edit trip).is_empty()
@@ -63,7 +63,7 @@ test "the glove passes two handier boards for a tapped one, at eight meters a se
 test "tapped boards are fed in turn, and tapping one again adds nothing" {
   var trip = Trip(:adagio, 1), glove = Glove()
   for id in [yellow, yellow, pink, turquoise, pink, yellow] {
-    glove.send_for(id, edit trip)
+    glove.tap(id, edit trip)
     glove.work(5, edit trip)
   }
 
@@ -74,12 +74,12 @@ test "tapped boards are fed in turn, and tapping one again adds nothing" {
 
 test "a tapped board that's bearing weight stays put, and keeps its turn through a crash" {
   var trip = Trip(:adagio, 1), glove = Glove()
-  glove.send_for(pink, edit trip)
+  glove.tap(pink, edit trip)
   glove.work(100, edit trip)
-  glove.send_for(pink, edit trip)
+  glove.tap(pink, edit trip)
   while trip.tally.crashes == 0 { glove.work(1, edit trip) }
   expect trip.rig.bears_weight(pink) and trip.tally.feeds == 1
-  for id in [turquoise, yellow] { glove.send_for(id, edit trip) }
+  for id in [turquoise, yellow] { glove.tap(id, edit trip) }
   expect glove.waiting(trip) == [pink, yellow]
 
   // The movers free pink while the glove is out for turquoise.
@@ -90,7 +90,7 @@ test "a tapped board that's bearing weight stays put, and keeps its turn through
 fn after_stray_tap() -> (Trip, Glove) {
   var trip = Trip(:adagio, 5), glove = Glove()
   for frames in [75, 50] {
-    glove.send_for(turquoise, edit trip)
+    glove.tap(turquoise, edit trip)
     glove.work(frames, edit trip)
   }
 
@@ -100,7 +100,7 @@ fn after_stray_tap() -> (Trip, Glove) {
 
 test "a later tap goes ahead of a board that's bearing weight, which is fed once it's free" {
   var (trip, glove) = after_stray_tap()
-  glove.send_for(yellow, edit trip)
+  glove.tap(yellow, edit trip)
   expect glove.boards_fed(100, edit trip) == [yellow]
   while trip.rig.bears_weight(turquoise) { expect glove.boards_fed(1, edit trip).is_empty() }
   expect glove.boards_fed(1000, edit trip) == [turquoise] and not glove.is_busy()
@@ -108,42 +108,42 @@ test "a later tap goes ahead of a board that's bearing weight, which is fed once
 
 test "the keyboard forgets the tap on a board that's bearing weight, and snatches the handiest" {
   var (trip, glove) = after_stray_tap()
-  glove.fetch(edit trip)
-  glove.deliver()
+  glove.snatch(edit trip)
+  glove.feed()
   expect glove.boards_fed(100, edit trip) == [yellow] and not glove.is_busy()
   expect glove.boards_fed(1000, edit trip).is_empty()
 }
 
 test "the keyboard forgets the waiting taps, but not the board that the glove has set out for" {
   var trip = Trip(:adagio, 1), glove = Glove()
-  for id in [yellow, pink] { glove.send_for(id, edit trip) }
+  for id in [yellow, pink] { glove.tap(id, edit trip) }
   glove.work(each(0, 10, 30), edit trip)
-  glove.fetch(edit trip)
+  glove.snatch(edit trip)
   expect glove.boards_fed(1000, edit trip) == [yellow] and not glove.is_busy()
 }
 
 test "taps wait behind a board that the keyboard has snatched" {
   var trip = Trip(:adagio, 1), glove = Glove()
-  glove.fetch(edit trip)
+  glove.snatch(edit trip)
   glove.work(50, edit trip)
-  for id in [turquoise, pink] { glove.send_for(id, edit trip) }
+  for id in [turquoise, pink] { glove.tap(id, edit trip) }
   expect glove.boards_fed(100, edit trip).is_empty()
-  glove.deliver()
+  glove.feed()
   expect glove.boards_fed(1000, edit trip) == [turquoise, pink]
 }
 
 test "a board that's tapped as the keyboard reaches for it is fed once" {
   var trip = Trip(:adagio, 1), glove = Glove()
-  glove.fetch(edit trip)
-  if each(false, true) { glove.deliver() }
-  for id in [pink, turquoise] { glove.send_for(id, edit trip) }
+  glove.snatch(edit trip)
+  if each(false, true) { glove.feed() }
+  for id in [pink, turquoise] { glove.tap(id, edit trip) }
   expect glove.boards_fed(1000, edit trip) == [turquoise, pink]
 }
 
 test "a tap waits while another hand has a board" {
   var trip = Trip(:adagio, 1), glove = Glove()
   trip.grab(yellow)
-  for id in [yellow, pink] { glove.send_for(id, edit trip) }
+  for id in [yellow, pink] { glove.tap(id, edit trip) }
   expect glove.boards_fed(100, edit trip).is_empty() and glove.waiting(trip) == [pink]
   trip.release(:at_the_nose)
   expect glove.boards_fed(1000, edit trip) == [pink]
@@ -158,7 +158,7 @@ test "whichever boards are tapped and when, each is fed once" (
   var owed = Set<BoardId>()
   for (id, frames) in taps {
     owed.add(id)
-    glove.send_for(id, edit trip)
+    glove.tap(id, edit trip)
     for fed in glove.boards_fed(frames, edit trip) { expect owed.swap_remove(fed) }
   }
 
@@ -175,7 +175,7 @@ test "whichever boards are tapped and when, the earliest that's free is fed next
   var asked = List<BoardId>(), due: BoardId? = none, frames_due = 0
   for turn, (id, frames) in taps {
     if not asked.has(id) { asked.push(id) }
-    glove.send_for(id, edit trip)
+    glove.tap(id, edit trip)
     for frame in 0..=if turn == taps.size - 1 { 1500 } else { Int(frames) } {
       if frame > 0 { trip.advance(0.02, false) }
       if trip.is_over() { return }

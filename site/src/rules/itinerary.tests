@@ -28,8 +28,8 @@ fn keys_lost(tour: TourNumber, habit: Habit, wants_push: Bool) -> Int {
   while not trip.is_over() {
     loose = from_the_back(trip.rig.boards, :loose)
     if habit == :keyboard {
-      glove.fetch(edit trip)
-      glove.deliver()
+      glove.snatch(edit trip)
+      glove.feed()
     } else if (if habit == :rearmost { loose.first() } else { loose.last() }) is some(id) {
       trip.grab(id)
       trip.release(:at_the_nose)
