@@ -65,7 +65,7 @@ fn animate(canvas: HTMLCanvasElement) {
       game.piano_keys,
       game.motion,
       game.effects,
-      game.glove,
+      game.shown_glove(),
     )
   }
 }

@@ -5,7 +5,8 @@ import ./effects { Effects }
 import ./layout
 import ./motion { Motion }
 import ./rules/boards { BoardId }
-import ./rules/glove { Glove, trip_in_progress }
+import ./rules/demo
+import ./rules/glove { Glove }
 import ./rules/itinerary { TourNumber }
 import ./rules/music
 import ./rules/point { Point }
@@ -18,16 +19,18 @@ import ./sound
 pub type Phase = title | playing | paused | finished
 
 pub var phase = Phase.title
-pub var trip = trip_in_progress()
+pub var trip = demo.trip_in_progress()
 pub var motion = Motion(@trip)
 pub var effects = Effects()
 
 // The tour that the trip is part of, if it isn't a single one.
 pub var tour: Tour? = none
 
-// The glove appears for the keyboard or a tap, and goes when a drag takes over. Behind the title
+var glove = Glove()
+
+// The glove comes out for the keyboard or a tap, and goes when a drag takes over. Behind the title
 // card, it plays by itself.
-pub var glove: Glove? = Glove()
+var is_glove_out = true
 
 // The street or the tour that the page's link names, until it has been played.
 pub var invitation = address.from_link()
@@ -94,7 +97,7 @@ pub fn retry() {
   if @tour?.number is some(number) { play_tour(number) } else { play(current_address()) }
 }
 
-pub fn play(street: Address) { begin(:playing, Trip(street.route, street.seed), none) }
+pub fn play(street: Address) { begin(:playing, Trip(street.route, street.seed)) }
 
 pub fn play_tour(number: TourNumber) { set_out(Tour(number)) }
 
@@ -113,15 +116,16 @@ pub fn end_tour() {
   record_score()
 }
 
-fn set_out(take on_tour: Tour) { begin(:playing, on_tour.new_trip(), none, new_tour: on_tour) }
+fn set_out(take on_tour: Tour) { begin(:playing, on_tour.new_trip(), new_tour: on_tour) }
 
-pub fn show_title() { begin(:title, trip_in_progress(), Glove()) }
+pub fn show_title() { begin(:title, demo.trip_in_progress()) }
 
-fn begin(first_phase: Phase, take new_trip: Trip, new_glove: Glove?, take new_tour: Tour? = none) {
+fn begin(first_phase: Phase, take new_trip: Trip, take new_tour: Tour? = none) {
   @phase = first_phase
   @trip = new_trip
   @tour = new_tour
-  @glove = new_glove
+  @glove = Glove()
+  @is_glove_out = first_phase == :title
   @motion = Motion(@trip)
   @effects = Effects()
 }
@@ -137,13 +141,11 @@ pub fn advance(seconds: F64, pointer: Point?, wants_brake: Bool, wants_push: Boo
   if @phase == :title and @trip.is_over() { show_title() }
   next_beat = music.beat_at(@trip.rig.distance)
   @trip.advance(seconds, wants_brake, wants_push: wants_push)
-  if edit @glove is some(glove) {
-    if @phase == :title { glove.take_charge(edit @trip) }
-    glove.advance(seconds, edit @trip)
-  }
+  if @phase == :title { demo.play(edit @glove, edit @trip) }
+  @glove.advance(seconds, edit @trip)
 
-  hand = if pointer is none {
-    @glove.map(glove => layout.glove_spot(@trip, glove))
+  hand = if pointer is none and @is_glove_out {
+    some(layout.glove_spot(@trip, @glove))
   } else {
     pointer
   }
@@ -179,9 +181,13 @@ pub fn release(drop: Drop) { @trip.release(drop) }
 
 pub fn shoo(nuisance: Nuisance) { @trip.shoo(nuisance) }
 
-pub fn is_glove_busy() -> Bool { @glove is some(glove) and glove.is_busy() }
+pub fn shown_glove() -> Glove? {
+  if @is_glove_out { @glove } else { none }
+}
 
-pub fn is_spoken_for(id: BoardId) -> Bool { (@glove else Glove()).is_spoken_for(id, @trip) }
+pub fn is_glove_busy() -> Bool { @glove.is_busy() }
+
+pub fn is_spoken_for(id: BoardId) -> Bool { @glove.is_spoken_for(id, @trip) }
 
 pub fn is_on_carried_board(point: Point) -> Bool {
   @trip.rig.held() is some(id)
@@ -190,21 +196,19 @@ pub fn is_on_carried_board(point: Point) -> Bool {
 
 // The glove drops any board that it has, and the waiting taps go with it.
 pub fn dismiss_glove() {
-  if @glove.take() is some(glove) and glove.errand != :rest {
-    @trip.release(:on_the_road(glove.offset, glove.lane))
-  }
+  if @glove.errand != :rest { @trip.release(:on_the_road(@glove.offset, @glove.lane)) }
+  @glove = Glove()
+  @is_glove_out = false
 }
 
 pub fn tap(id: BoardId) {
-  if @glove is none { @glove = Glove() }
-  if edit @glove is some(glove) { glove.tap(id, edit @trip) }
+  @is_glove_out = true
+  @glove.tap(id, edit @trip)
 }
 
 pub fn snatch() {
-  if @glove is none { @glove = Glove() }
-  if edit @glove is some(glove) { glove.snatch(edit @trip) }
+  @is_glove_out = true
+  @glove.snatch(edit @trip)
 }
 
-pub fn feed() {
-  if edit @glove is some(glove) { glove.feed() }
-}
+pub fn feed() { @glove.feed() }

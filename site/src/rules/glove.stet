@@ -153,27 +153,6 @@ fn Glove.take_hold(edit self, id: BoardId, edit trip: Trip) {
   if @taps.has(id) { @errand = :tap(id) }
 }
 
-// Makes the moves that a good player would, for the trip that plays behind the title card.
-pub fn Glove.take_charge(edit self, edit trip: Trip) {
-  @errand = :feed
-  for i, car in copy trip.cars {
-    if car.at - trip.rig.distance < 4.0 { trip.shoo(:door(i)) }
-  }
-}
-
-// Gives a trip that has got as far as its first hill.
-pub fn trip_in_progress() -> Trip {
-  var trip = Trip(:allegro, 7), glove = Glove()
-  while trip.rig.distance < 16.0 {
-    glove.take_charge(edit trip)
-    glove.advance(0.05, edit trip)
-    trip.advance(0.05, false)
-  }
-
-  _ = trip.take_events()
-  trip
-}
-
 // Returns true once the glove is there.
 fn Glove.move_to(edit self, offset: F64, lane: F64, seconds: F64) -> Bool {
   @offset = approach(@offset, offset, glove_speed * seconds)
