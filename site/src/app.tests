@@ -1,5 +1,7 @@
 import test_tabs { TestColor, css, open_tab, wait }
-import ./playing { advice, color, expect_to_fit, feed_by_keyboard, point, start_game }
+import ./playing {
+  Deck, advice, color, expect_to_fit, feed_by_keyboard, green, point, press_on, start_game,
+}
 
 with test_tabs
 
@@ -15,9 +17,7 @@ test "the road is drawn across the window, whatever its size" {
 
 test "all five boards are drawn, three behind the piano and two under it" {
   tab = start_game()
-  decks = [(177.0, 348.0), (222.0, 342.0), (267.0, 336.0), (335.0, 308.0), (385.0, 308.0)]
-  expect decks.map(((x, y)) => color(tab, x, y))
-    == ["#ff6b81", "#ffd23f", "#3fd8e0", "#ff9440", "#c79bff"]
+  for deck in Deck.all { expect color(tab, deck.x, deck.y) == deck.paint }
 }
 
 test "the title card says that a board can be tapped or dragged, and still fits a phone" {
@@ -69,14 +69,15 @@ test "the bar goes from green to amber to red, and then a crash costs seven keys
   set_time_limit(2m)
   tab = start_game()
   feed_by_keyboard(tab)
+  shades: List<Text> = [green, "#ffc233", "#ff5a4f"]
   var seen = List<Text>()
   while advice(tab) != "Ouch." {
     wait(100ms)
     bar = color(tab, 350.0, 327.0)
-    if bar is "#6ff0a0" | "#ffc233" | "#ff5a4f" and not seen.has(bar) { seen.push(bar) }
+    if shades.has(bar) and not seen.has(bar) { seen.push(bar) }
   }
 
-  expect seen == ["#6ff0a0", "#ffc233", "#ff5a4f"]
+  expect seen == shades
   expect tab.texts(css(".key-count span")) == ["81 working", "7 broken"]
   expect tab.count(css(".keyboard > *")) == 88 and tab.count(css(".keyboard .broken")) == 7
 
@@ -90,11 +91,10 @@ test "a pause stops the piano, and ends a drag and the brake" {
   feed_by_keyboard(tab)
   wait(2s)
   tab.key_down("space")
-  point(tab, 177.0, 348.0)
-  tab.pointer_down()
+  press_on(tab, :pink)
   point(tab, 200.0, 130.0)
   wait(200ms)
-  expect color(tab, 200.0, 130.0) == "#ff6b81"
+  expect color(tab, 200.0, 130.0) == Deck.pink.paint
   expect tab.attribute("Brake", "aria-pressed") == "true"
   tab.press("escape")
   before = tab.texts(css(".distance b"))
@@ -102,7 +102,7 @@ test "a pause stops the piano, and ends a drag and the brake" {
   expect tab.texts(css(".distance b")) == before
   tab.press("escape")
   wait(200ms)
-  expect color(tab, 200.0, 130.0) != "#ff6b81"
+  expect color(tab, 200.0, 130.0) != Deck.pink.paint
   expect tab.attribute("Brake", "aria-pressed") == "false"
 }
 
@@ -133,8 +133,7 @@ test "a key that's held down never goes on to open or close a menu" {
 test "letting go of the brake or a board after a pause doesn't end the pause" {
   tab = start_game()
   tab.key_down("space")
-  point(tab, 177.0, 348.0)
-  tab.pointer_down()
+  press_on(tab, :pink)
   tab.press("escape")
   tab.pointer_up()
   expect tab.is_visible("Intermission")
@@ -182,12 +181,12 @@ test "the plumb bob hangs in the middle at a steady speed, and swings forward un
     wait(1.3s)
   }
 
-  expect color(tab, 380.0, 296.0) == "#6ff0a0"
+  expect color(tab, 380.0, 296.0) == green
 
   // Slowing at 2.4 meters a second squared moves it by 1.1 * 2.4 / 9.8 meters, or 13 pixels.
   tab.key_down("space")
   wait(100ms)
-  expect color(tab, 393.0, 296.0) == "#6ff0a0" and color(tab, 380.0, 296.0) != "#6ff0a0"
+  expect color(tab, 393.0, 296.0) == green and color(tab, 380.0, 296.0) != green
 }
 
 test "a mover is seen to shove, and the plumb bob swings toward the tail" {
@@ -197,13 +196,13 @@ test "a mover is seen to shove, and the plumb bob swings toward the tail" {
     wait(1.3s)
   }
 
-  (bob, skin) = ("#6ff0a0", "#f3c19d")
-  expect color(tab, 380.0, 296.0) == bob and color(tab, 298.0, 264.0) != skin
+  skin = "#f3c19d"
+  expect color(tab, 380.0, 296.0) == green and color(tab, 298.0, 264.0) != skin
 
   // Gaining 1.3 meters a second squared moves it by 1.1 * 1.3 / 9.8 meters, or 7 pixels.
   tab.key_down("down")
   wait(200ms)
-  expect color(tab, 372.0, 296.0) == bob and color(tab, 380.0, 296.0) != bob
+  expect color(tab, 372.0, 296.0) == green and color(tab, 380.0, 296.0) != green
 
   // His hand is on the piano's tail.
   expect color(tab, 298.0, 264.0) == skin

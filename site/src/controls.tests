@@ -1,25 +1,23 @@
 import test_tabs { css, wait }
-import ./playing { advice, color, drag, feed_by_keyboard, feed_until, point, start_game, tap }
+import ./playing {
+  Deck, advice, color, drag, feed_by_keyboard, feed_until, front, green, point, press_on, rolling,
+  start_game, tap, touch,
+}
 
 with test_tabs
 
 const needs_one = "Tap 1 more board or drag it under the front, and the movers will let go."
-const rolling = "Keep feeding boards under the front."
-const pink = "#ff6b81"
-const purple = "#c79bff"
-const green = "#6ff0a0"
 
 test "a board follows the pointer, lights up the slot, and sets the piano rolling" {
   tab = start_game()
   expect advice(tab) == needs_one
-  point(tab, 177.0, 348.0)
-  tab.pointer_down()
+  press_on(tab, :pink)
   point(tab, 200.0, 100.0)
   wait(200ms)
-  expect color(tab, 200.0, 100.0) == pink and color(tab, 455.0, 313.0) != green
+  expect color(tab, 200.0, 100.0) == Deck.pink.paint and color(tab, front.0, front.1) != green
   point(tab, 500.0, 340.0)
   wait(200ms)
-  expect color(tab, 455.0, 313.0) == green
+  expect color(tab, front.0, front.1) == green
   tab.pointer_up()
   wait(1s)
   expect advice(tab) == rolling
@@ -27,22 +25,22 @@ test "a board follows the pointer, lights up the slot, and sets the piano rollin
 
 test "a board that's dropped far from the front lands on the road, within reach" {
   tab = start_game()
-  drag(tab, (177.0, 348.0), (990.0, 100.0))
+  drag(tab, Deck.pink.start(), (990.0, 100.0))
   wait(3s)
   expect advice(tab) == needs_one
-  expect color(tab, 630.0, 365.0) == pink
-  drag(tab, (630.0, 365.0), (455.0, 313.0))
+  expect color(tab, 630.0, 365.0) == Deck.pink.paint
+  drag(tab, (630.0, 365.0), front)
   wait(1s)
   expect advice(tab) == "A board that's been in the gutter is wet, and slips out sooner."
 }
 
 test "a board comes out from under a piano that's held up, but not one that's resting on it" {
   tab = start_game()
-  drag(tab, (335.0, 308.0), (250.0, 400.0))
+  drag(tab, Deck.orange.start(), (250.0, 400.0))
   expect advice(tab)
     == "Tap 2 more boards or drag them under the front, and the movers will let go."
-  drag(tab, (177.0, 348.0), (455.0, 313.0))
-  drag(tab, (222.0, 342.0), (500.0, 313.0))
+  drag(tab, Deck.pink.start(), front)
+  drag(tab, Deck.yellow.start(), (500.0, 313.0))
   wait(600ms)
 
   // The purple board is now the rearmost of three.
@@ -53,22 +51,22 @@ test "a board comes out from under a piano that's held up, but not one that's re
   expect advice(tab).starts_with("That board is bearing weight.")
   tab.pointer_up()
   wait(100ms)
-  expect color(tab, 333.0, 308.0) == purple and advice(tab) == rolling
+  expect color(tab, 333.0, 308.0) == Deck.purple.paint and advice(tab) == rolling
 }
 
 test "a second finger can't take over a drag, and a canceled drag feeds nothing" {
   tab = start_game()
-  tab.finger_down(css("canvas"), 177.0, 348.0)
+  touch(tab, :pink)
   tab.finger_move(css("canvas"), 200.0, 100.0)
-  tab.finger_down(css("canvas"), 222.0, 342.0, finger: 2)
-  tab.finger_move(css("canvas"), 455.0, 313.0, finger: 2)
+  touch(tab, :yellow, finger: 2)
+  tab.finger_move(css("canvas"), front.0, front.1, finger: 2)
   tab.finger_up(finger: 2)
   wait(300ms)
-  expect color(tab, 200.0, 100.0) == pink and advice(tab) == needs_one
+  expect color(tab, 200.0, 100.0) == Deck.pink.paint and advice(tab) == needs_one
   tab.finger_move(css("canvas"), 470.0, 290.0)
   tab.cancel_touch()
   wait(3s)
-  expect color(tab, 470.0, 365.0) == pink and advice(tab) == needs_one
+  expect color(tab, 470.0, 365.0) == Deck.pink.paint and advice(tab) == needs_one
 }
 
 test "a tap slams a door or shoos a cat, but not if it misses" {
@@ -95,9 +93,9 @@ test "the pointer can take over from a glove that's holding a board" {
   tab = start_game()
   tab.press("left")
   wait(1s)
-  drag(tab, (177.0, 348.0), (455.0, 313.0))
+  drag(tab, Deck.pink.start(), front)
   wait(500ms)
-  expect color(tab, 425.0, 308.0) == pink and advice(tab) == rolling
+  expect color(tab, 425.0, 308.0) == Deck.pink.paint and advice(tab) == rolling
 }
 
 test "the up arrow slams a door" {

@@ -1,6 +1,26 @@
 // Helpers for page tests. Their pixels are worked out by hand, and not by the page's own camera.
 import test_tabs { BrowserTab, css, open_blank_tab, wait }
 
+// Each board's color, and the pixel where its deck is when a trip starts.
+pub table Deck | paint: Str | x: F64 | y: F64 {
+  pink         | "#ff6b81"  | 177.0  | 348.0
+  yellow       | "#ffd23f"  | 222.0  | 342.0
+  turquoise    | "#3fd8e0"  | 267.0  | 336.0
+  orange       | "#ff9440"  | 335.0  | 308.0
+  purple       | "#c79bff"  | 385.0  | 308.0
+}
+
+// The place under the nose where the first board is fed.
+pub const front = (455.0, 313.0)
+
+// The color of the bar, the plumb bob and the slot when all is well.
+pub const green = "#6ff0a0"
+
+// What the coach says when there's nothing else to say.
+pub const rolling = "Keep feeding boards under the front."
+
+pub fn Deck.start(self) -> (F64, F64) { (@x, @y) }
+
 // Opens the title card, with a link to a street that has a car at 20 meters, a cat at 39 and a
 // drain at 58. In a window of 1000 by 500, a meter is 50 pixels, and the piano is at (380, 320).
 pub fn open_game() -> BrowserTab {
@@ -57,6 +77,18 @@ pub fn color(tab: BrowserTab, x: F64, y: F64) -> Text {
 }
 
 pub fn point(tab: BrowserTab, x: F64, y: F64) { tab.point_at(css("canvas"), x, y) }
+
+pub fn is_unmoved(tab: BrowserTab, deck: Deck) -> Bool { color(tab, deck.x, deck.y) == deck.paint }
+
+// Puts the mouse down on a board where it started.
+pub fn press_on(tab: BrowserTab, deck: Deck) {
+  point(tab, deck.x, deck.y)
+  tab.pointer_down()
+}
+
+pub fn touch(tab: BrowserTab, deck: Deck, finger: Int = 1) {
+  tab.finger_down(css("canvas"), deck.x, deck.y, finger: finger)
+}
 
 pub fn drag(tab: BrowserTab, from: (F64, F64), to: (F64, F64)) {
   point(tab, from.0, from.1)

@@ -1,22 +1,11 @@
 // Page tests of tapping a board.
 import test_tabs { BrowserTab, css, wait }
 import ./playing {
-  advice, color, drag, feed_by_keyboard, feed_until, point, start_game, start_tour, tap,
+  Deck, advice, color, drag, feed_by_keyboard, feed_until, front, is_unmoved, point, press_on,
+  rolling, start_game, start_tour, tap, touch,
 }
 
 with test_tabs
-
-// Each board's color, and the pixel where its deck is when a trip starts.
-table Deck  | paint: Str | x: F64 | y: F64 {
-  pink      | "#ff6b81"  | 177.0  | 348.0
-  yellow    | "#ffd23f"  | 222.0  | 342.0
-  turquoise | "#3fd8e0"  | 267.0  | 336.0
-  orange    | "#ff9440"  | 335.0  | 308.0
-  purple    | "#c79bff"  | 385.0  | 308.0
-}
-
-const front = (455.0, 313.0)
-const rolling = "Keep feeding boards under the front."
 
 fn tap_each(tab: BrowserTab, decks: [Deck]) {
   for deck in decks { tap(tab, deck.x, deck.y) }
@@ -43,8 +32,6 @@ fn in_gutter(tab: BrowserTab) -> List<Deck> { decks_along(tab, 365.0, 150, 400) 
 fn is_on_the_road(tab: BrowserTab, deck: Deck) -> Bool {
   decks_along(tab, deck.y, 150, 290).has(deck)
 }
-
-fn is_unmoved(tab: BrowserTab, deck: Deck) -> Bool { color(tab, deck.x, deck.y) == deck.paint }
 
 // Lists the boards that have a tag over the place where they started.
 fn marked(tab: BrowserTab) -> List<Deck> {
@@ -110,13 +97,12 @@ test "a press is a tap for up to 0.3 seconds and 10 pixels, and otherwise leaves
     (0.0, 1s, false),
   )
   tab = start_game()
-  point(tab, 177.0, 348.0)
-  tab.pointer_down()
-  point(tab, 177.0 + pixels, 348.0)
+  press_on(tab, :pink)
+  point(tab, Deck.pink.x + pixels, Deck.pink.y)
   wait(time)
 
   // Coming back doesn't make a drag a tap again.
-  if not is_tap { point(tab, 177.0, 348.0) }
+  if not is_tap { point(tab, Deck.pink.x, Deck.pink.y) }
   tab.pointer_up()
   wait(2s)
   expect in_line(tab).has(:pink) == is_tap and in_gutter(tab).has(:pink) != is_tap
@@ -124,8 +110,7 @@ test "a press is a tap for up to 0.3 seconds and 10 pixels, and otherwise leaves
 
 test "a flick to the front feeds its board at once, and only once" {
   tab = start_game()
-  point(tab, 177.0, 348.0)
-  tab.pointer_down()
+  press_on(tab, :pink)
   point(tab, front.0, front.1)
   wait(200ms)
   tab.pointer_up()
@@ -195,7 +180,7 @@ test "a drag drops the glove's board, and forgets the waiting taps" {
   tap_each(tab, [:yellow, :pink])
   wait(600ms)
   expect marked(tab) == [:pink] and not is_unmoved(tab, :yellow)
-  drag(tab, (267.0, 336.0), front)
+  drag(tab, Deck.turquoise.start(), front)
   wait(100ms)
   expect marked(tab).is_empty()
   wait(2.9s)
@@ -269,8 +254,8 @@ test "taps outlast a pause, but not starting over" {
 
 test "two fingers' taps can overlap" {
   tab = start_game()
-  tab.finger_down(css("canvas"), 177.0, 348.0)
-  tab.finger_down(css("canvas"), 267.0, 336.0, finger: 2)
+  touch(tab, :pink)
+  touch(tab, :turquoise, finger: 2)
   tab.finger_up()
   tab.finger_up(finger: 2)
   wait(3s)
@@ -280,10 +265,10 @@ test "two fingers' taps can overlap" {
 test "a finger can drag the board that it was pressing when another lifted from a tap" {
   set_time_limit(2m)
   (head_start, tab) = (each(0.0, 50.0), start_game())
-  tab.finger_down(css("canvas"), 177.0, 348.0)
+  touch(tab, :pink)
   wait(100ms)
-  tab.finger_down(css("canvas"), 267.0, 336.0, finger: 2)
-  tab.finger_move(css("canvas"), 267.0, 336.0 - head_start, finger: 2)
+  touch(tab, :turquoise, finger: 2)
+  tab.finger_move(css("canvas"), Deck.turquoise.x, Deck.turquoise.y - head_start, finger: 2)
   wait(100ms)
   tab.finger_up()
   tab.finger_move(css("canvas"), 300.0, 100.0, finger: 2)
@@ -311,7 +296,7 @@ test "after any tap, whichever finger is still on a board can drag it, like any 
     if is_glove_busy { tap_each(tab, [:yellow]) }
     for finger in order.filter(finger => finger > 0) {
       deck = [Deck.pink, :turquoise, :purple][finger - 1]
-      tab.finger_down(css("canvas"), deck.x, deck.y, finger: finger)
+      touch(tab, deck, finger: finger)
     }
 
     match head_start {
@@ -335,9 +320,9 @@ test "after any tap, whichever finger is still on a board can drag it, like any 
 
 test "a second finger can't drag while the first has a board in the air" {
   tab = start_game()
-  tab.finger_down(css("canvas"), 177.0, 348.0)
+  touch(tab, :pink)
   tab.finger_move(css("canvas"), 200.0, 100.0)
-  tab.finger_down(css("canvas"), 267.0, 336.0, finger: 2)
+  touch(tab, :turquoise, finger: 2)
   tab.finger_move(css("canvas"), front.0, front.1, finger: 2)
   tab.finger_up(finger: 2)
   wait(1s)
@@ -347,9 +332,9 @@ test "a second finger can't drag while the first has a board in the air" {
 
 test "a second finger's tap waits for the end of a drag" {
   tab = start_game()
-  tab.finger_down(css("canvas"), 177.0, 348.0)
+  touch(tab, :pink)
   tab.finger_move(css("canvas"), 200.0, 100.0)
-  tab.finger_down(css("canvas"), 222.0, 342.0, finger: 2)
+  touch(tab, :yellow, finger: 2)
   tab.finger_up(finger: 2)
   wait(1s)
   expect color(tab, 200.0, 100.0) == Deck.pink.paint and is_unmoved(tab, :yellow)
@@ -362,9 +347,9 @@ test "a second finger's tap waits for the end of a drag" {
 
 test "during a drag, the left arrow forgets a second finger's tap, and leaves the board in hand" {
   tab = start_game()
-  tab.finger_down(css("canvas"), Deck.pink.x, Deck.pink.y)
+  touch(tab, :pink)
   tab.finger_move(css("canvas"), 200.0, 100.0)
-  tab.finger_down(css("canvas"), Deck.yellow.x, Deck.yellow.y, finger: 2)
+  touch(tab, :yellow, finger: 2)
   tab.finger_up(finger: 2)
   wait(200ms)
   expect marked(tab) == [:yellow]
@@ -381,7 +366,7 @@ test "a touch that's canceled while the glove is busy is no tap, and earlier tap
   tab = start_game()
   tap_each(tab, [:yellow, :pink])
   wait(200ms)
-  tab.finger_down(css("canvas"), Deck.turquoise.x, Deck.turquoise.y)
+  touch(tab, :turquoise)
   wait(100ms)
   tab.cancel_touch()
   wait(3s)
@@ -394,7 +379,7 @@ test "a canceled touch on a board lets go of the brake, whether or not it had pi
   tab.key_down("space")
   wait(1.5s)
   if is_glove_busy { tap_each(tab, [:yellow]) }
-  tab.finger_down(css("canvas"), Deck.pink.x, Deck.pink.y)
+  touch(tab, :pink)
   wait(100ms)
   expect tab.attribute("Brake", "aria-pressed") == "true"
   tab.cancel_touch()
@@ -412,7 +397,7 @@ test "a right click neither moves a board nor sends the glove" {
 
 test "a tap on a board that another finger is carrying adds nothing" {
   tab = start_game()
-  tab.finger_down(css("canvas"), 177.0, 348.0)
+  touch(tab, :pink)
   tab.finger_move(css("canvas"), 365.0, 305.0)
   wait(300ms)
   expect color(tab, 385.0, 302.0) == Deck.pink.paint
