@@ -1,6 +1,6 @@
 import test_tabs { TestColor, css, open_tab, wait }
 import ./playing {
-  Deck, advice, color, expect_to_fit, feed_by_keyboard, green, point, press_on, start_game,
+  Deck, advice, color, expect_to_fit, feed_by_keyboard, green, phones, point, press_on, start_game,
 }
 
 with test_tabs
@@ -24,7 +24,7 @@ test "the title card says that a board can be tapped or dragged, and still fits 
   tab = start_game()
   tab.reload()
   expect tab.texts(css(".title-card > p b")) == ["tap it or drag it under the front"]
-  expect_to_fit(tab, ".title-card", ".routes > :last-child")
+  expect_to_fit(tab, ".title-card", 4, phones)
 }
 
 test "each route starts its own street, with every key working" {

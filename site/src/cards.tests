@@ -1,6 +1,6 @@
 // Page tests that every card fits every window that README.md allows.
-import test_tabs { BrowserTab, css, open_blank_tab, wait }
-import ./playing { push_to_the_end, start_game, start_tour }
+import test_tabs { css, open_blank_tab, wait }
+import ./playing { expect_to_fit, push_to_the_end, start_game, start_tour }
 
 with test_tabs
 
@@ -14,22 +14,6 @@ fn windows() -> List<(Int, Int)> {
     .filter(((width, height)) => width >= 640 or height >= 568)
 }
 
-// Checks that the card's top and all of its choices are in view at once, with nothing off its
-// sides.
-fn expect_whole(tab: BrowserTab, card: Str, choice_count: Int, window: (Int, Int)) {
-  tab.resize(window.0, window.1)
-  outer = tab.bounding_box(css(card))
-  (right, bottom) = (outer.x + outer.width, outer.y + outer.height)
-  expect 0.0 <= outer.x and right <= F64(window.0) and 0.0 <= outer.y and bottom <= F64(window.1)
-  choices = tab.bounding_boxes(css("{card} :is(.choices, .routes) button"))
-  expect choices.size == choice_count
-  for part in choices + tab.bounding_boxes(css("{card} :is(h1, h2)")) {
-    expect outer.y < part.y and part.y + part.height < bottom - 2.0
-  }
-
-  expect not tab.overflows_horizontally(css("{card}, {card} > :not(.toasts, :has(.ledger))"))
-}
-
 test "the title card and the pause fit, with a touch screen or with the keyboard's help" {
   set_time_limit(5m)
   tab = open_blank_tab()
@@ -41,10 +25,10 @@ test "the title card and the pause fit, with a touch screen or with the keyboard
     "piano-on-skateboards",
     `{"best":{"adagio":88,"allegro":88,"presto":88},"best_purse":1234}`,
   )
-  for window in windows() { expect_whole(tab, ".title-card", 4, window) }
+  expect_to_fit(tab, ".title-card", 4, windows())
   tab.press("enter")
   tab.press("escape")
-  for window in windows() { expect_whole(tab, ".pause", 3, window) }
+  expect_to_fit(tab, ".pause", 3, windows())
 }
 
 test "a single trip's count fits" {
@@ -52,7 +36,7 @@ test "a single trip's count fits" {
   tab = start_game()
   push_to_the_end(tab)
   wait(3s)
-  for window in windows() { expect_whole(tab, ".results", 4, window) }
+  expect_to_fit(tab, ".results", 4, windows())
 }
 
 test "a hall with keys to mend fits, and so does the last card of seven streets" {
@@ -67,14 +51,14 @@ test "a hall with keys to mend fits, and so does the last card of seven streets"
   push_to_the_end(tab)
   wait(3s)
   expect tab.is_enabled("Mend one")
-  for window in windows() { expect_whole(tab, ".results", 4, window) }
+  expect_to_fit(tab, ".results", 4, windows())
   tab.click("End tour")
   wait(3s)
   expect tab.count(css(".ledger tbody tr")) == 7
   for window in windows() {
     tab.resize(window.0, window.1)
     wait(200ms)
-    expect_whole(tab, ".results", 4, window)
+    expect_to_fit(tab, ".results", 4, [window])
     list = tab.bounding_box(css(".ledger"))
     last = tab.bounding_box(css(".ledger tbody tr:last-child"))
     is_cut = last.y + last.height > list.y + list.height + 1.0

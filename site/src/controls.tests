@@ -116,47 +116,26 @@ test "Space keeps braking after the Brake button is let go" {
   expect tab.attribute("Brake", "aria-pressed") == "true"
 }
 
-test "the brake is on for exactly as long as Space or any finger holds it" {
-  set_time_limit(2m)
+test "the brake or the push is on for exactly as long as its key or any finger holds it" {
+  set_time_limit(4m)
+  (key, button) = each(("space", "Brake"), ("down", "Push"))
   tab = start_game()
   feed_by_keyboard(tab)
   wait(1.5s)
 
-  // 0 is Space, and the others are fingers. This order goes through every combination.
+  // 0 is the key, and the others are fingers. This order goes through every combination.
   var is_down = [false; 3]
   for holder in [1, 2, 1, 0, 1, 2, 1, 0] {
     is_down[holder] = not is_down[holder]
     match (holder, is_down[holder]) {
-      (0, true) => tab.key_down("space")
-      (0, false) => tab.key_up("space")
-      (_, true) => tab.finger_down("Brake", 40.0 * F64(holder), 20.0, finger: holder)
+      (0, true) => tab.key_down(key)
+      (0, false) => tab.key_up(key)
+      (_, true) => tab.finger_down(button, 40.0 * F64(holder), 20.0, finger: holder)
       (_, false) => tab.finger_up(finger: holder)
     }
 
     wait(200ms)
-    expect tab.attribute("Brake", "aria-pressed") == "{is_down.has(true)}"
-  }
-}
-
-test "the push is on for exactly as long as the down arrow or any finger holds it" {
-  set_time_limit(2m)
-  tab = start_game()
-  feed_by_keyboard(tab)
-  wait(1.5s)
-
-  // 0 is the arrow, and the others are fingers. This order goes through every combination.
-  var is_down = [false; 3]
-  for holder in [1, 2, 1, 0, 1, 2, 1, 0] {
-    is_down[holder] = not is_down[holder]
-    match (holder, is_down[holder]) {
-      (0, true) => tab.key_down("down")
-      (0, false) => tab.key_up("down")
-      (_, true) => tab.finger_down("Push", 40.0 * F64(holder), 20.0, finger: holder)
-      (_, false) => tab.finger_up(finger: holder)
-    }
-
-    wait(200ms)
-    expect tab.attribute("Push", "aria-pressed") == "{is_down.has(true)}"
+    expect tab.attribute(button, "aria-pressed") == "{is_down.has(true)}"
   }
 }
 

@@ -1,6 +1,7 @@
 import test_tabs { BrowserTab, css, wait }
 import ./playing {
-  advice, expect_to_fit, feed_by_keyboard, finish_trip, push_to_the_end, start_tour, tour_gauge,
+  advice, expect_to_fit, feed_by_keyboard, finish_trip, phones, push_to_the_end, start_tour,
+  tour_gauge,
 }
 
 with test_tabs
@@ -31,7 +32,7 @@ test "a tour that's ended at its second hall lists both streets, and its purse i
   expect tab.is_focused(css(".results h2"))
   expect ledger(tab) == "1 78 $164 $3 2 64 $142 $72"
   expect tab.is_visible("2 halls paid a fee.") and scroll_hint(tab) == ""
-  expect_to_fit(tab, ".results", ".choices > :last-child")
+  expect_to_fit(tab, ".results", 4, phones)
 
   tab.click("Copy link")
   expect tab.copied() is some(link) and link.ends_with("/?tour=42")
@@ -42,7 +43,7 @@ test "a tour that's ended at its second hall lists both streets, and its purse i
 
   tab.reload()
   expect tab.texts(css(".best")) == ["Best: 60", "Best: 85", "Best: $231"]
-  expect_to_fit(tab, ".title-card", ".routes > :last-child")
+  expect_to_fit(tab, ".title-card", 4, phones)
 }
 
 test "Escape leaves the last card for the title card, which shows the purse as the best" {
@@ -111,7 +112,7 @@ test "a tour that misses its eleventh curtain says that ten halls paid, and that
   push_to_the_end(tab)
   expect summary(tab)[1] == "You missed the curtain." and tab.is_visible("10 halls paid a fee.")
   expect tab.count(css(".ledger tbody tr")) == 11
-  expect_to_fit(tab, ".results", ".choices > :last-child")
+  expect_to_fit(tab, ".results", 4, phones)
   for (width, height) in [(360, 640), (740, 360)] {
     tab.resize(width, height)
     wait(200ms)

@@ -1,24 +1,11 @@
 import test_tabs { BrowserTab, css, wait }
-import ./playing { color, expect_to_fit, push_to_the_end, start_tour, tour_gauge }
+import ./playing {
+  broken_keys, broken_keys_drawn, expect_to_fit, phones, push_to_the_end, start_tour, tour_gauge,
+}
 
 with test_tabs
 
 fn takings(tab: BrowserTab) -> Text { tab.texts(css(".tally dt, .tally dd")).join(" | ") }
-
-fn broken_keys(tab: BrowserTab) -> List<Int> {
-  List
-    .filled_by(88, key => key)
-    .filter(key => tab.count(css(".keyboard > .broken:nth-child({key + 1})")) == 1)
-}
-
-// Reads the piano on the canvas, where each white key is 3.96 pixels wide at this size.
-fn red_keys_drawn(tab: BrowserTab) -> Int {
-  tab.resize(1280, 720)
-  wait(100ms)
-  colors = List.filled_by(52, i => color(tab, 385.2 + 3.96 * F64(i), 348.0))
-  tab.resize(360, 640)
-  colors.count(found => found == "#a3212b")
-}
 
 test "a hall pays its fee, the tuner mends the lowest key, and the rest stay broken" {
   set_time_limit(5m)
@@ -42,7 +29,7 @@ test "a hall pays its fee, the tuner mends the lowest key, and the rest stay bro
     "Mend 9 keys for $27",
   ]
 
-  expect_to_fit(tab, ".results", ".results > .choices > :last-child")
+  expect_to_fit(tab, ".results", 4, phones)
 
   for key in ["tab", "tab", "enter"] { tab.press(key) }
   wait(1s)
@@ -62,9 +49,11 @@ test "mended keys are whole at once, and with none left to mend the keyboard sti
   tab = start_tour()
   push_to_the_end(tab)
   wait(3s)
-  expect red_keys_drawn(tab) == 7
+  expect broken_keys_drawn(tab).size == 7
+  tab.resize(360, 640)
   tab.click("Mend 10 keys for $30")
-  expect broken_keys(tab).is_empty() and red_keys_drawn(tab) == 0
+  expect broken_keys(tab).is_empty() and broken_keys_drawn(tab).is_empty()
+  tab.resize(360, 640)
   expect tab.texts(css(".results h2, .purse")) == ["88 of 88 keys working", "$134"]
   expect tab.is_disabled("Mend one") and tab.is_disabled("Mend 0 keys for $0")
 

@@ -58,15 +58,48 @@ pub fn push_to_the_end(tab: BrowserTab) {
   tab.key_up("down")
 }
 
-// Checks that a card needs no scrolling to show its last button, on a phone held either way.
-pub fn expect_to_fit(tab: BrowserTab, card: Str, last_button: Str) {
-  for (width, height) in [(640, 320), (740, 360), (360, 640)] {
+// Two phones on their sides, and then the upright one that a tour is played on.
+pub const phones = [(640, 320), (740, 360), (360, 640)]
+
+// Checks that in each window the card's top and all of its choices are in view at once, with
+// nothing off its sides. It leaves the tab in the last window.
+pub fn expect_to_fit(tab: BrowserTab, card: Str, choice_count: Int, windows: [(Int, Int)]) {
+  for (width, height) in windows {
     tab.resize(width, height)
-    (outer, button) = (tab.bounding_box(css(card)), tab.bounding_box(css(last_button)))
-    expect outer.y >= 0.0 and button.y + button.height < outer.y + outer.height <= F64(height)
-    expect not tab.overflows_horizontally(css(card))
+    outer = tab.bounding_box(css(card))
+    (right, bottom) = (outer.x + outer.width, outer.y + outer.height)
+    expect 0.0 <= outer.x and right <= F64(width) and 0.0 <= outer.y and bottom <= F64(height)
+    choices = tab.bounding_boxes(css("{card} :is(.choices, .routes) button"))
+    expect choices.size == choice_count
+    for part in choices + tab.bounding_boxes(css("{card} :is(h1, h2)")) {
+      expect outer.y < part.y and part.y + part.height < bottom - 2.0
+    }
+
+    expect not tab.overflows_horizontally(css("{card}, {card} > :not(.toasts, :has(.ledger))"))
   }
 }
+
+// Lists the keys that the page's keyboard shows as broken, counting from 0.
+pub fn broken_keys(tab: BrowserTab) -> List<Int> {
+  all_keys().filter(key => tab.count(css(".keyboard > .broken:nth-child({key + 1})")) == 1)
+}
+
+// Lists the white keys that are red on the canvas, once the piano has been delivered. It leaves the
+// tab at 1280 by 720, where each is 3.96 pixels wide.
+pub fn broken_keys_drawn(tab: BrowserTab) -> List<Int> {
+  tab.resize(1280, 720)
+  wait(100ms)
+  var broken = List<Int>()
+  for i, key in all_keys().filter(is_white) {
+    if color(tab, 385.2 + 3.96 * F64(i), 348.0) == "#a3212b" { broken.push(key) }
+  }
+
+  broken
+}
+
+fn all_keys() -> List<Int> { List.filled_by(88, key => key) }
+
+pub fn is_white(key: Int) -> Bool { key % 12 is 0 | 2 | 3 | 5 | 7 | 8 | 10 }
 
 pub fn tour_gauge(tab: BrowserTab) -> List<Text> { tab.texts(css(".gauge.tour span")) }
 

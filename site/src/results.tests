@@ -1,5 +1,7 @@
 import test_tabs { BrowserTab, css, wait }
-import ./playing { color, finish_trip, push_to_the_end, start_game }
+import ./playing {
+  broken_keys, broken_keys_drawn, expect_to_fit, finish_trip, is_white, push_to_the_end, start_game,
+}
 
 with test_tabs
 
@@ -50,19 +52,10 @@ test "a player who never drops the piano, but ignores both car doors, arrives wi
 
   expect tab.count(css(".keyboard .broken")) == 10
 
-  for (width, height) in [(360, 640), (740, 360), (1280, 720)] {
-    tab.resize(width, height)
-    (card, button) = (tab.bounding_box(css(".results")), tab.bounding_box("Menu"))
-    expect button.y + button.height < card.y + card.height <= F64(height)
-    expect not tab.overflows_horizontally(css(".results"))
-  }
+  expect_to_fit(tab, ".results", 4, [(360, 640), (740, 360), (1280, 720)])
 
-  // The piano on the canvas is missing the same white keys. Each is 3.96 pixels wide at this size.
-  whites = List.filled_by(88, key => key).filter(key => key % 12 is 0 | 2 | 3 | 5 | 7 | 8 | 10)
-  for i, key in whites {
-    is_red = color(tab, 385.2 + 3.96 * F64(i), 348.0) == "#a3212b"
-    expect is_red == (tab.count(css(".keyboard > .broken:nth-child({key + 1})")) == 1)
-  }
+  // The piano on the canvas is missing the same white keys.
+  expect broken_keys_drawn(tab) == broken_keys(tab).filter(is_white)
 
   // Tab reaches the keys, at middle C, which is the 40th.
   tab.press("tab")
