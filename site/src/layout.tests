@@ -1,5 +1,5 @@
 import ./motion { Motion }
-import ./rules/boards { from_the_back }
+import ./rules/fixtures { feed_one }
 import ./rules/street { Route }
 
 // Pushes down a Presto street on an upright phone. A warning that has hung in the window for a
@@ -9,11 +9,7 @@ fn push_and_tap(seed: Int, miss: F64) -> (Trip, F64) {
   var trip = Trip(:presto, seed), top_speed = 0.0
   var ticks_shown = List.filled(trip.cars.size, 0)
   while not trip.is_over() {
-    if from_the_back(trip.rig.boards, :loose).first() is some(id) {
-      trip.grab(id)
-      trip.release(:at_the_nose)
-    }
-
+    feed_one(edit trip)
     trip.advance(0.01, false, wants_push: true)
     phone = Camera(360.0, 640.0, beside_piano(trip, 0.0))
     for nuisance in trip.nuisances() {

@@ -1,4 +1,4 @@
-import ./rules/boards { from_the_back }
+import ./rules/fixtures { feed_one }
 import ./rules/street { Route }
 
 // How far above the road the lower corner of the piano's base is drawn.
@@ -13,11 +13,7 @@ fn Motion.low_corner(self, trip: Trip) -> F64 {
 fn landings(take trip: Trip, pace: Int) -> List<F64> {
   var motion = Motion(trip), heights = List<F64>(), ticks_down = 0
   for tick in 0..4000 {
-    if tick % pace == 0 and from_the_back(trip.rig.boards, :loose).first() is some(id) {
-      trip.grab(id)
-      trip.release(:at_the_nose)
-    }
-
+    if tick % pace == 0 { feed_one(edit trip) }
     trip.advance(0.01, false)
     motion.advance(0.01, trip, none)
     ticks_down = if trip.rig.pose.stance == :grounded { ticks_down + 1 } else { 0 }

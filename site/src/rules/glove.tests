@@ -4,12 +4,20 @@ const pink: BoardId = 0
 const yellow: BoardId = 1
 const turquoise: BoardId = 2
 
-fn Glove.work(edit self, frames: Int, edit trip: Trip) {
+// Runs the trip and the glove, and lists the boards that went from the hand into the line.
+fn Glove.boards_fed(edit self, frames: Int, edit trip: Trip) -> List<BoardId> {
+  var fed = List<BoardId>()
   for _ in 0..frames {
     trip.advance(0.02, false)
+    held = trip.rig.held()
     @advance(0.02, edit trip)
+    if held is some(id) and trip.rig.boards[id].place == :in_line { fed.push(id) }
   }
+
+  fed
 }
+
+fn Glove.work(edit self, frames: Int, edit trip: Trip) { _ = @boards_fed(frames, edit trip) }
 
 test "the glove holds on to a board until it's told to feed it" {
   var trip = Trip(:adagio, 1), glove = Glove()
@@ -34,19 +42,6 @@ test "the glove is quick enough to deliver a perfect piano" (route: Route, seed:
   }
 
   expect trip.keys.working() == 88
-}
-
-// Works as `work` does, and lists the boards that went from the hand into the line.
-fn Glove.boards_fed(edit self, frames: Int, edit trip: Trip) -> List<BoardId> {
-  var fed = List<BoardId>()
-  for _ in 0..frames {
-    trip.advance(0.02, false)
-    held = trip.rig.held()
-    @advance(0.02, edit trip)
-    if held is some(id) and trip.rig.boards[id].place == :in_line { fed.push(id) }
-  }
-
-  fed
 }
 
 test "the glove passes two handier boards for a tapped one, at eight meters a second" {

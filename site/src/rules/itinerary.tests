@@ -1,4 +1,4 @@
-import ./boards { from_the_back }
+import ./fixtures { feed_one }
 import ./glove { Glove }
 import ./keys { Keys }
 import ./street { HazardKind }
@@ -26,13 +26,13 @@ type Habit = rearmost | foremost | keyboard
 fn keys_lost(tour: TourNumber, habit: Habit, wants_push: Bool) -> Int {
   var trip = Trip.down(street_to(tour, 3), Keys(), none), glove = Glove()
   while not trip.is_over() {
-    loose = from_the_back(trip.rig.boards, :loose)
-    if habit == :keyboard {
-      glove.snatch(edit trip)
-      glove.feed()
-    } else if (if habit == :rearmost { loose.first() } else { loose.last() }) is some(id) {
-      trip.grab(id)
-      trip.release(:at_the_nose)
+    match habit {
+      :rearmost => feed_one(edit trip)
+      :foremost => feed_one(edit trip, from: :front)
+      :keyboard => {
+        glove.snatch(edit trip)
+        glove.feed()
+      }
     }
 
     for _ in 0..65 {

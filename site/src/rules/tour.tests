@@ -1,14 +1,10 @@
-import ./boards { from_the_back }
+import ./fixtures { feed_one }
 
 // Keeps the piano supplied with boards until the trip is over, and lets it slide to a stop. The
 // first few doors are left open, and the rest are slammed.
 fn driven(take trip: Trip, doors: Int = 0, wants_push: Bool = false) -> Trip {
   while not trip.is_over() {
-    if from_the_back(trip.rig.boards, :loose).first() is some(id) {
-      trip.grab(id)
-      trip.release(:at_the_nose)
-    }
-
+    feed_one(edit trip)
     for nuisance in trip.nuisances() {
       if nuisance is :cat(_) or trip.tally.doors_hit >= doors { trip.shoo(nuisance) }
     }
@@ -143,7 +139,7 @@ test "two players meet the same streets, however each of them plays" {
 
 type Move = drive(doors: u8) | dawdle | mend(u8) | move_on | end
 
-// The ticket's rules, written plainly.
+// README.md's rules for a tour's purse and keys, written plainly.
 type Model { purse: Int = 0, broken: List<Int>, place: Str = "road" }
 
 fn Model.finish_street(edit self, trip: Trip) {

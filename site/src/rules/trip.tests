@@ -1,19 +1,13 @@
 import ./boards { Board }
 import ./cat { Mood, lid_height }
-
-// Moves the rearmost loose board to the nose, if there is one.
-fn Trip.feed_one(edit self) {
-  id = boards.from_the_back(@rig.boards, :loose).first() else return
-  @grab(id)
-  @release(:at_the_nose)
-}
+import ./fixtures { feed_one }
 
 // Plays a whole trip, moving a board and shooing everything away every `pace` seconds.
 fn played(route: Route, seed: Int, pace: F64) -> Trip {
   var trip = Trip(route, seed)
   while not trip.is_over() {
     if trip.tally.seconds > 900.0 { panic("the trip is stuck") }
-    trip.feed_one()
+    feed_one(edit trip)
     for nuisance in trip.nuisances() { trip.shoo(nuisance) }
     trip.advance(pace, false)
   }
@@ -24,7 +18,7 @@ fn played(route: Route, seed: Int, pace: F64) -> Trip {
 // Starts a trip down a street that has no hazards.
 fn under_way() -> Trip {
   var trip = Trip { ..Trip(:adagio, 1), drains: [], cats: [], cars: [] }
-  trip.feed_one()
+  feed_one(edit trip)
   trip.advance(0.5, false)
   _ = trip.take_events()
   trip
@@ -78,7 +72,7 @@ test "a board that's tugged stays under the piano until it slips out by itself" 
 test "catching a teetering piano counts as one close call" {
   var trip = under_way()
   while not trip.rig.pose.is_teetering() { trip.advance(0.01, false) }
-  trip.feed_one()
+  feed_one(edit trip)
   trip.advance(1.0, false)
   expect trip.tally.saves == 1 and trip.tally.crashes == 0 and trip.events.has(:saved)
 }
@@ -87,7 +81,7 @@ test "catching a teetering piano counts as one close call" {
 test "a slow player's piano never rolls on with nothing under it" {
   var trip = Trip(:allegro, 129)
   for tick in 0..1400 {
-    if tick % 260 == 0 { trip.feed_one() }
+    if tick % 260 == 0 { feed_one(edit trip) }
     trip.advance(0.01, false)
     if trip.rig.is_rolling() { expect trip.rig.boards.any(board => board.is_under()) }
   }
@@ -140,7 +134,7 @@ test "the brake gives out after three seconds, and is back five seconds later" {
 test "once the trip is over, the piano stops and the count is final" {
   var trip = played(:adagio, 1, 0.5)
   (tally, working) = (trip.tally, trip.keys.working())
-  trip.feed_one()
+  feed_one(edit trip)
   trip.advance(20.0, false)
   expect trip.rig.speed == 0.0 and trip.rig.distance < 122.0
   expect trip.tally == tally and trip.keys.working() == working
@@ -150,7 +144,7 @@ test "once the trip is over, the piano stops and the count is final" {
 fn Trip.tend_until(edit self, is_done: fn(Trip) -> Bool) {
   while not is_done(self) {
     if @is_over() { panic("the trip ended first") }
-    @feed_one()
+    feed_one(edit self)
     @advance(0.05, false)
   }
 }
@@ -179,7 +173,7 @@ test "a cat that's ignored rides along, and sways the balance until it's shooed"
 test "a cat stays on the lid while a pushed piano slides to a stop at the hall" {
   var trip = Trip { ..under_way(), cats: [Cat(101.0)] }
   while not trip.is_over() {
-    trip.feed_one()
+    feed_one(edit trip)
     trip.advance(0.01, false, wants_push: true)
   }
 
@@ -196,8 +190,8 @@ test "a second cat chases the first off the lid" {
 
 test "a cat that jumps from the end of a long queue weighs nothing until it lands" {
   var trip = Trip { ..under_way(), cats: [Cat(4.5)] }
-  trip.feed_one()
-  trip.feed_one()
+  feed_one(edit trip)
+  feed_one(edit trip)
   for _ in 0..100 {
     trip.advance(0.01, false)
     if trip.cats[0].at > trip.rig.distance + 1.5 { expect trip.center_of_mass() == 0.0 }
@@ -213,7 +207,7 @@ fn crashed_on(end: End, seed: Int) -> Trip {
   trip.roll_until(it => it.rig.pose.is_teetering())
   if end == :back {
     trip.drains.push(Drain { at: trip.rig.distance + trip.rig.pose.pivot - 0.3 })
-    trip.feed_one()
+    feed_one(edit trip)
   }
 
   trip.roll_until(it => it.tally.crashes == 1)
@@ -294,8 +288,8 @@ test "a cat's jump tips a piano that has little to spare, and the jolt then dies
 
 test "a drain that snags a board in the queue doesn't jolt the piano" {
   var trip = under_way()
-  trip.feed_one()
-  trip.feed_one()
+  feed_one(edit trip)
+  feed_one(edit trip)
   trip.drains.push(Drain { at: trip.rig.distance + 3.3 })
   expect trip.jolt_from(it => not it.drains[0].is_raised).abs() < 0.05
 }
@@ -313,7 +307,7 @@ test "in play, there's about 0.7 seconds between a tip and a crash" {
   for seed in 1..=20 {
     var trip = Trip(:presto, seed), tick = 0, ticks_tipping = 0
     while not trip.is_over() {
-      if tick % 200 == 0 { trip.feed_one() }
+      if tick % 200 == 0 { feed_one(edit trip) }
       trip.advance(0.01, false)
       if trip.rig.pose.stance == :grounded and ticks_tipping > 0 { falls.push(ticks_tipping) }
       ticks_tipping = if trip.rig.pose.stance == :tipping { ticks_tipping + 1 } else { 0 }
@@ -346,8 +340,8 @@ test "the brake slows the piano and throws its weight forward, but is idle until
 test "with the brake held, a push changes nothing, even once the brake has overheated" {
   var braked = under_way(), both = under_way()
   for _ in 0..12 {
-    braked.feed_one()
-    both.feed_one()
+    feed_one(edit braked)
+    feed_one(edit both)
     braked.advance(0.5, true)
     both.advance(0.5, true, wants_push: true)
     expect both.rig == braked.rig and not both.is_pushing
@@ -392,7 +386,7 @@ test "a door that's slammed a second after it opens is never hit, pushing or not
   var trip = Trip(route, seed), tick = 0
   var ticks_open = List.filled(trip.cars.size, 0)
   while not trip.is_over() {
-    trip.feed_one()
+    feed_one(edit trip)
     trip.advance(0.01, false, wants_push: tick % 400 >= Int(rest))
     for i, car in copy trip.cars {
       if car.door == :open { ticks_open[i] += 1 }
@@ -436,7 +430,7 @@ test "a cat that's shooed jumps down, and runs back up the sidewalk" {
 
 test "a cat's leap only rises, and ends on the lid, however long the queue is" {
   var trip = Trip { ..under_way(), cats: [Cat(5.5)] }
-  for _ in 0..each(0..3) { trip.feed_one() }
+  for _ in 0..each(0..3) { feed_one(edit trip) }
   trip.roll_until(it => it.cats[0].mood == :riding)
   for _ in 0..100 {
     height = trip.cats[0].height
@@ -460,8 +454,8 @@ test "a door takes a quarter of a second to swing open, and as long to slam" {
 
 test "a cat jumps clear of the foremost board, even if the queue has a gap" {
   var trip = under_way()
-  trip.feed_one()
-  trip.feed_one()
+  feed_one(edit trip)
+  feed_one(edit trip)
   trip.grab(1)
   trip.cats.push(Cat(trip.rig.distance + trip.rig.boards[2].front() + 1.0))
   trip.advance(0.01, false)
@@ -476,7 +470,7 @@ test "a board that's fed saves a teetering piano, even if the queue was shuffled
   }
 
   trip.roll_until(it => it.rig.pose.is_teetering())
-  trip.feed_one()
+  feed_one(edit trip)
   trip.advance(1.0, false)
   expect trip.tally.crashes == 0 and trip.tally.saves == 1
 }
@@ -491,7 +485,7 @@ fn Trip.time_left(self) -> Duration { @curtain?.left else panic("this trip has a
 test "the clock waits for the movers to let go, and then runs even if the brake holds the piano" {
   var trip = against_the_clock(70s)
   trip.advance(30.0, false)
-  trip.feed_one()
+  feed_one(edit trip)
   trip.roll_until(it => it.events.has(:set_off))
   expect trip.time_left() == 70s
   trip.advance(2.0, true)
@@ -500,7 +494,7 @@ test "the clock waits for the movers to let go, and then runs even if the brake 
 
 test "the clock runs through a crash, and the wait for three boards" {
   var trip = against_the_clock(70s)
-  trip.feed_one()
+  feed_one(edit trip)
   trip.roll_until(it => it.tally.crashes == 1)
   at_the_crash = trip.time_left()
   trip.advance(4.0, false)
@@ -576,7 +570,7 @@ fn Trip.play(edit self, move: Move) {
     :shoo_door(i) => @shoo(:door(i))
     :wait(hundredths, wants_brake) => @advance(F64(hundredths) / 100.0, wants_brake)
     :push(twentieths, is_tended) => for _ in 0..Int(twentieths) {
-      if is_tended { @feed_one() }
+      if is_tended { feed_one(edit self) }
       @advance(0.05, false, wants_push: true)
     }
     :tend(meters) => {
