@@ -38,42 +38,41 @@ pub view TitleCard() {
 }
 
 view RouteButton(route: Route) {
-  live is_suggested = not @is_tour_suggested and route == (game.invitation?.route else Route.adagio)
-
-  <button
-    class="route"
-    class.primary={@is_suggested}
-    autofocus={@is_suggested}
-    on.click={game.start(route)}
-  >
-    <b>{route.title}</b>
-    <small>
-      if game.invitation is some(sent) and sent.route == route {
-        "No. {sent.seed}, from your link"
-      } else {
-        {blurb(route)}
-      }
-    </small>
-    if saved.best_on(route) is some(best) { <span class="best">"Best: {best}"</span> }
-  </button>
+  <StartButton
+    title={route.title}
+    blurb={blurb(route)}
+    linked_number={if game.invitation?.route == some(route) { game.invitation?.seed } else { none }}
+    best={saved.best_on(route).map(keys => "{keys}")}
+    is_suggested={not @is_tour_suggested and route == (game.invitation?.route else Route.adagio)}
+    on.start={game.start(route)}
+  />
 }
 
 view TourButton() {
-  <button
-    class="route"
-    class.primary={@is_tour_suggested}
-    autofocus={@is_tour_suggested}
-    on.click={game.start_tour()}
-  >
-    <b>"Go on tour"</b>
+  <StartButton
+    title="Go on tour"
+    blurb="Race for the money"
+    linked_number={game.tour_invitation}
+    best={saved.best_purse.map(purse => "${purse}")}
+    is_suggested={@is_tour_suggested}
+    on.start={game.start_tour()}
+  />
+}
+
+view StartButton(
+  title: Str,
+  blurb: Str,
+  linked_number: Int?,
+  best: Text?,
+  is_suggested: Bool,
+  on.start,
+) {
+  <button class="route" class.primary={is_suggested} autofocus={is_suggested} on.click={on.start()}>
+    <b>{title}</b>
     <small>
-      if game.tour_invitation is some(number) {
-        "No. {number}, from your link"
-      } else {
-        "Race for the money"
-      }
+      if linked_number is some(number) { "No. {number}, from your link" } else { {blurb} }
     </small>
-    if saved.best_purse is some(best) { <span class="best">"Best: ${best}"</span> }
+    if best is some(score) { <span class="best">"Best: {score}"</span> }
   </button>
 }
 
