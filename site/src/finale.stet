@@ -3,11 +3,9 @@ import browser
 import fields
 import icons { Icon }
 import extra/data_table
-import widgets/dialog
 import ./address
-import ./controls
+import ./count { CountCard, copy_link }
 import ./game
-import ./results { Count, copy_link }
 import ./rules/tour { Ending, Tour }
 
 table reason(ending: Ending) -> Str {
@@ -21,16 +19,13 @@ fn paid_by(halls: Int) -> Text {
 }
 
 pub view Finale(tour: Tour, ending: Ending) {
-  <dialog.AlertDialog
-    class="results tour-card"
+  <CountCard
+    class="tour-card"
     aria-label={reason(ending)}
+    docket="Tour No. {tour.number}"
+    outcome="working"
     on.close={game.show_title()}
-    on.keydown={controls.ignore_held_key(event)}
   >
-    <div class="scrolls">
-      <p class="docket">"Tour No. {tour.number}"</p>
-      <Count outcome="working"/>
-    </div>
     <div>
       <p class="ending">
         <span>{reason(ending)}</span>
@@ -47,7 +42,7 @@ pub view Finale(tour: Tour, ending: Ending) {
       </button>
       <button on.click={game.show_title()}>"Menu"</button>
     </div>
-  </dialog.AlertDialog>
+  </CountCard>
 }
 
 data Entry { street: Int, keys: Int, fee: Text, repairs: Text }

@@ -1,22 +1,17 @@
 // What happens at each hall of a tour: the count, the fee and the tuner.
-import widgets/dialog
-import ./controls
+import ./count { CountCard }
 import ./game
-import ./results { Count }
 import ./rules/itinerary { time_allowed }
 import ./rules/tour { Tour, pay_per_key, pay_per_second, price_of_mending }
 
 pub view Hall(tour: Tour) {
-  <dialog.AlertDialog
-    class="results tour-card"
+  // Escape does nothing here, since the player has to choose whether to go on.
+  <CountCard
+    class="tour-card"
     aria-label="Hall {tour.hall()}"
-    on.close={}
-    on.keydown={controls.ignore_held_key(event)}
+    docket="Tour No. {tour.number}, hall {tour.hall()}"
+    outcome="working"
   >
-    <div class="scrolls">
-      <p class="docket">"Tour No. {tour.number}, hall {tour.hall()}"</p>
-      <Count outcome="working"/>
-    </div>
     <div>
       <Takings tour={tour}/>
       <Tuner tour={tour}/>
@@ -27,7 +22,7 @@ pub view Hall(tour: Tour) {
       </button>
       <button on.click={game.end_tour()}>"End tour"</button>
     </div>
-  </dialog.AlertDialog>
+  </CountCard>
 }
 
 view Takings(tour: Tour) {
