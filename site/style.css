@@ -111,10 +111,22 @@ dialog h2 { font: bold 1.8rem/1.1 var(--font-heading); }
 .tour-card .scroll-hint { display: flex; gap: 0.3rem; justify-content: center; align-items: center; margin: 0; border-radius: 0 0 0.5rem 0.5rem; background: #ffc233; font-size: 0.85rem; font-weight: 700; }
 .choices small { color: inherit; }
 
-@media (hover: none) {
-  .keys-help, dl.shortcuts { display: none; }
-}
+/*
+  Windows. Each gets every block below that it fits, and a later block wins.
 
+  Four steps tighten the page as the window gets lower, and each adds to those before it. A narrow
+  window takes the outer part of the first three, whatever its height. A rem is usually 16 pixels.
+
+    Height up to    If it's that low, or narrow    Only if it's that low
+    41rem  656px    a smaller title card
+    36rem  576px    smaller headings and choices   a tighter count, in two columns on a tour
+    32rem  512px    smaller gauges and advice      a tighter title card
+    21rem  336px                                   routes in two columns, and a smaller count
+
+  cards.tests measures the cards just past these sizes, so change its lists along with them.
+*/
+
+/* Step 1: a phone, or a short window on a laptop */
 @media (max-width: 40rem), (max-height: 41rem) {
   .title-card { gap: 0.6rem; padding: 0.9rem 1rem; font-size: 0.85rem; }
   h1 { font-size: 1.7rem; }
@@ -123,45 +135,41 @@ dialog h2 { font: bold 1.8rem/1.1 var(--font-heading); }
   .route small { font-size: 0.8rem; line-height: 1.2; }
 }
 
+/* Step 2: too little room for a count at full size */
 @media (max-width: 40rem), (max-height: 36rem) {
   .tour-card .choices button { padding-inline: 0.6rem; font-size: 0.9rem; }
   .tour-card:has(.ledger) .choices button { padding-inline: 0.45rem; }
   dialog h2 { font-size: 1.3rem; }
+
+  @media (max-height: 36rem) {
+    .results { padding-block: 0.5rem 0.7rem; }
+    .results > *, .results :is(.docket, .keyboard, .recital, .verdict) { margin-block: 0 0.25rem; }
+    .tally dd { font-size: 1.1rem; }
+
+    /* A tour's money goes beside the count. */
+    @media (orientation: landscape) {
+      .tour-card[open] { display: grid; grid-template: minmax(0, 1fr) auto / 4fr 5fr; gap: 0 1rem; align-items: center; }
+      .tour-card > .scrolls { max-height: 100%; }
+      .ledger { max-height: calc(100dvh - 12.5rem); }
+      .tour-card > .choices { grid-column: 1 / 3; }
+    }
+  }
 }
 
+/* Step 3: a phone, held either way */
 @media (max-width: 40rem), (max-height: 32rem) {
   .gauge b { font-size: 1rem; }
   .gauge p { font-size: 0.75rem; }
   .coach { font-size: 0.85rem; }
+
+  @media (max-height: 32rem) {
+    .title-card { gap: 0.4rem; padding-block: 0.5rem; line-height: 1.25; }
+    .routes { gap: 0.25rem; }
+    .route { min-height: 0; padding-block: 0.15rem; }
+  }
 }
 
-/* The count's six figures go in two rows, and a hall's four close up. */
-@media (max-width: 24rem) {
-  .scrolls > .tally { display: grid; grid-template-columns: repeat(3, 1fr); }
-  .tally dd { font-size: 1.1rem; }
-}
-
-@media (max-height: 36rem) {
-  .results { padding-block: 0.5rem 0.7rem; }
-  .results > *, .results :is(.docket, .keyboard, .recital, .verdict) { margin-block: 0 0.25rem; }
-  .tally dd { font-size: 1.1rem; }
-}
-
-@media (max-height: 32rem) {
-  .title-card { gap: 0.4rem; padding-block: 0.5rem; line-height: 1.25; }
-  .routes { gap: 0.25rem; }
-  .route { min-height: 0; padding-block: 0.15rem; }
-}
-
-/* On a phone that's held sideways, a tour's money goes beside the count. */
-@media (max-height: 36rem) and (orientation: landscape) {
-  .tour-card[open] { display: grid; grid-template: minmax(0, 1fr) auto / 4fr 5fr; gap: 0 1rem; align-items: center; }
-  .tour-card > .scrolls { max-height: 100%; }
-  .ledger { max-height: calc(100dvh - 12.5rem); }
-  .tour-card > .choices { grid-column: 1 / 3; }
-}
-
-/* With its address bar showing, it has less height still. */
+/* Step 4: a phone that's held sideways, with its address bar showing */
 @media (max-height: 21rem) {
   .title-card { width: 30rem; }
   .routes { grid-template-columns: 1fr 1fr; }
@@ -171,14 +179,20 @@ dialog h2 { font: bold 1.8rem/1.1 var(--font-heading); }
   .results .verdict { font-size: 1rem; }
 }
 
-/* Where there's room, the advice is centered in the window. */
-@media (min-width: 70rem) {
-  footer.hud { padding-right: 17rem; }
+/* On the narrowest phones, the count's six figures go in two rows, and a hall's four close up. */
+@media (max-width: 24rem) {
+  .scrolls > .tally { display: grid; grid-template-columns: repeat(3, 1fr); }
+  .tally dd { font-size: 1.1rem; }
 }
 
-/* Where there's room, the count leaves the delivered piano in view. */
-@media (min-width: 70rem) and (min-height: 21rem) and (min-aspect-ratio: 3 / 2) {
-  .results { width: min(46rem, 44vw); margin-right: 2.5vw; }
+/* In a wide window, the advice is centered. */
+@media (min-width: 70rem) {
+  footer.hud { padding-right: 17rem; }
+
+  /* Where there's room, the count leaves the delivered piano in view. */
+  @media (min-height: 21rem) and (min-aspect-ratio: 3 / 2) {
+    .results { width: min(46rem, 44vw); margin-right: 2.5vw; }
+  }
 }
 
 /* In a tall window, the title card sits in the sky. */
@@ -191,4 +205,9 @@ dialog h2 { font: bold 1.8rem/1.1 var(--font-heading); }
   header.hud:has(.tour) { display: grid; grid-template-columns: 1fr 1fr auto; }
   header.hud .tools { grid-area: 1 / 3 / 3; }
   .gauge.tour { grid-area: 2 / 1 / 3 / 3; }
+}
+
+/* A touch screen has no use for help with the keys. */
+@media (hover: none) {
+  .keys-help, dl.shortcuts { display: none; }
 }
