@@ -1,9 +1,35 @@
-import test_tabs { TestColor, css, open_tab, wait }
+import test_tabs { TestColor, becomes_true, css, open_tab, wait }
 import ./playing {
-  Deck, advice, color, expect_to_fit, feed_by_keyboard, green, phones, point, press_on, start_game,
+  Deck, advice, color, expect_to_fit, feed_by_keyboard, green, phones, point, press_on, rolling,
+  start_game, tap,
 }
 
 with test_tabs
+
+test "the first trip in README.md goes as it says" {
+  set_time_limit(5m)
+  tab = start_game()
+  expect advice(tab) == "Tap 1 more board or drag it under the front, and the movers will let go."
+  tap(tab, Deck.pink.x, Deck.pink.y)
+  wait(2s)
+  expect advice(tab) == rolling
+  expect becomes_true(10s, () => advice(tab) == "Ouch.")
+  expect tab.texts(css(".key-count span")) == ["81 working", "7 broken"]
+
+  tab.press("escape")
+  tab.click("Start over")
+  for _ in 0..90 {
+    if tab.count(css(".results")) == 1 { break }
+    if advice(tab).starts_with("Tap the") { tab.press("up") }
+
+    // The broom sweeps loose boards to about here.
+    tap(tab, 200.0, 335.0)
+    wait(1s)
+  }
+
+  wait(3s)
+  expect tab.texts(css(".results h2")) == ["88 of 88 keys survived"]
+}
 
 test "the road is drawn across the window, whatever its size" {
   tab = start_game()
