@@ -64,7 +64,7 @@ This is the only record of the game's rules. Those for balance, boards and keys 
 
 How this is checked:
 
-- Proved: the piano starts to tip, and its tilt grows, only while that point is past every board under it, or off its base. Until the trip ends, a level piano stays level for exactly as long as the point is over its supports.
+- Proved: the piano starts to tip, and its tilt grows, only while its balance point is past every board under it, or off its base. Until the trip ends, a level piano stays level for exactly as long as the point is over its supports.
 - Proved: the balance point follows the rulebook's formula, from the slope, the piano's center of mass and its real change in speed. The two ends that are worked out for the bar are exactly the limits within which the piano can balance.
 - Proved: a rolling piano always rests on a board, and tips about the edge of its last support. It crashes only with its balance point beyond its supports, and then stays down until it has stopped or the trip ends. The movers pick it up only after a crash or at the end of the trip.
 - Only tested: that the formula is good physics, that the slope is that of the road that's drawn, the cat's share of the weight, the jolts, the brake and the push, and how fast the piano falls.
@@ -165,7 +165,7 @@ The streets, the cats, the drains, the second that a door gives, what pushing ga
 
 ## The code
 
-Everything is in site/src, apart from the styles in site/style.css.
+The program and its tests are in site/src, and the styles are in site/style.css.
 
 - **The rules** are in rules/, which knows nothing about the page. trip.stet is one trip, glove.stet queues the taps, and demo.stet plays behind the title card. A tour's streets, clock and money are in itinerary.stet, curtain.stet and tour.stet.
 - **The state** is in game.stet. Taps and drags come in through fingers.stet, which asks layout.stet what was pressed. The keys come in through controls.stet, and efforts.stet knows what's holding the brake or the push.
